@@ -1,0 +1,89 @@
+// Reads the numbers in a description, with their units, and checks their ranges.
+import ./factory { Calendar }
+import ./fraction { Fraction, Positive, whole }
+import ./outline { Detail, Section }
+
+// The working time that a description gets if it doesn't give its own.
+const usual_day_hours = 8
+const usual_week_days = 5
+const usual_month_days = 20
+
+// A month is only used to read the customer's demand, so it's no part of a Calendar.
+pub data Periods { calendar: Calendar, month_days: Positive }
+
+pub fn periods(preamble: Section) -> Periods {
+  var day_seconds: Positive = whole(usual_day_hours * 3600)
+  if preamble.detail(:day) is some(detail) {
+    day_seconds = up_to(seconds(detail), 24 * 3600)
+      else fail detail.mistake("a working day has to be more than 0 and at most 24 h")
+  }
+
+  week_days = working_days(preamble.detail(:week), usual_week_days, 7)
+  month_days = working_days(preamble.detail(:month), usual_month_days, 31)
+  Periods { calendar: Calendar { day_seconds, week_days }, month_days }
+}
+
+fn working_days(given: read Detail?, usual: u64, most: u64) -> Positive {
+  detail = given else return whole(usual)
+  (amount, unit) = number_and_unit(detail)
+  if unit != "days" and unit != "day" {
+    fail detail.mistake("expected days, as in \"{usual} days\"")
+  }
+
+  up_to(amount, most) else fail detail.mistake(
+    "a {detail.keyword.spelling} has to be more than 0 and at most {most} days"
+  )
+}
+
+fn up_to(amount: Fraction, most: u64) -> Positive? {
+  if amount.is_at_most(whole(most)) { Positive.of(amount) } else { none }
+}
+
+table seconds_in(unit: Str) -> u64? {
+  "s" or "sec" or "second" or "seconds" => 1
+  "min" or "minute" or "minutes"        => 60
+  "h" or "hour" or "hours"              => 3600
+  else                                  => none
+}
+
+// Reads a length of time, such as "90 s" or "7 h 40 min".
+pub fn seconds(detail: Detail) -> Fraction {
+  var total = whole(0)
+  for pair in detail.value.words().list().chunks(2) {
+    if pair is [digits, unit] and seconds_in(unit) is some(scale) {
+      total = total.plus(number(digits, detail).times(whole(scale)))
+    } else {
+      fail detail.mistake("expected a time in s, min or h, such as \"90 s\" or \"7 h 40 min\"")
+    }
+  }
+
+  total
+}
+
+// Reads a rate such as "900 per week", and returns it for one working day.
+pub fn daily_demand(detail: Detail, periods: Periods) -> Positive {
+  (amount, unit) = number_and_unit(detail)
+  days: Positive = match unit {
+    "per day" => whole(1)
+    "per week" => periods.calendar.week_days
+    "per month" => periods.month_days
+    else => fail detail.mistake("expected a number and then per day, per week or per month")
+  }
+
+  Positive.of(amount.over(days))
+    else fail detail.mistake("demand has to be more than 0, or stock would wait forever")
+}
+
+pub fn quantity(digits: Str, detail: Detail) -> Positive {
+  Positive.of(number(digits, detail)) else fail detail.mistake("a quantity has to be more than 0")
+}
+
+pub fn number(digits: Str, detail: Detail) -> Fraction {
+  fraction.parse(digits)
+    else fail detail.mistake("expected a number such as 4600, 1.5 or 1/3, and found \"{digits}\"")
+}
+
+fn number_and_unit(detail: Detail) -> (Fraction, Str) {
+  (digits, unit) = detail.value.cut(' ')
+  (number(digits, detail), unit else "")
+}

@@ -1,0 +1,36 @@
+import ./outline { Mistake }
+
+fn given(value: Str) -> Detail { Detail { keyword: :work, value, line: 7 } }
+fn periods_in(preamble: Str) -> Periods { periods(outline.read(preamble).preamble) }
+
+test "a time can mix its units" {
+  expect seconds(given("90 s")) == whole(90)
+  expect seconds(given("1.5 minutes")) == whole(90)
+  expect seconds(given("7 h 40 min")) == whole(27_600)
+}
+
+test "a time needs a unit that's known" {
+  expect seconds(given(each("90", "90s", "2 days", "1 h 30", "-1 s"))) fails Mistake { line: 7, .. }
+}
+
+test "the usual calendar has 8 hours a day, 5 days a week and 20 days a month" {
+  calendar = Calendar { day_seconds: whole(28_800), week_days: whole(5) }
+  expect periods_in("") == Periods { calendar, month_days: whole(20) }
+}
+
+test "a calendar can be full, but not empty or fuller than that" {
+  calendar = Calendar { day_seconds: whole(86_400), week_days: whole(7) }
+  expect periods_in("day 24 h\nweek 7 days\nmonth 31 days")
+    == Periods { calendar, month_days: whole(31) }
+  expect periods_in(
+    each("day 0 h", "day 24 h 1 s", "week 0 days", "week 7.5 days", "month 32 days", "week 5")
+  ) fails Mistake { line: 1, .. }
+}
+
+test "demand is spread over the working days of its period" {
+  six_days = periods_in("week 6 days\nmonth 25 days")
+  expect daily_demand(given("50 per day"), six_days) == whole(50)
+  expect daily_demand(given("100 per week"), six_days) == whole(50).over(whole(3))
+  expect daily_demand(given("100 per month"), six_days) == whole(4)
+  expect daily_demand(given(each("0 per day", "50", "50 per year")), six_days) fails Mistake { .. }
+}
