@@ -1,0 +1,157 @@
+// Turns a description into a Factory, by following its names and putting its stages in flow order.
+import graph
+import unicode
+import ./factory { Factory, Feed, Instruction, Party, Planner, Role, Stage }
+import ./fraction { Positive, whole }
+import ./outline { Detail, Keyword, Mistake, Section }
+import ./values { Periods }
+
+const default_title = "Value stream map"
+
+// A feed or an instruction, whose other end is still a position among the sections. `note` is what
+// follows the colon.
+data Link { section: Size, note: Text?, detail: Detail }
+data Links { feeds: List<Link>, senders: List<Link> }
+
+pub fn read(description: Str) -> Factory {
+  found = outline.read(description)
+  sections = found.sections
+  periods = values.periods(found.preamble)
+  check_customer(sections)
+  links = link_sections(sections)
+
+  stage_order = flow_order(sections, links)
+  planner_order = positions(sections).filter(at => sections[at].kind is :planner)
+  var parties = Map<Int, Party>()
+  for place, at in stage_order { parties[at] = :stage(place) }
+  for place, at in planner_order { parties[at] = :planner(place) }
+
+  stages = stage_order.map(at => Stage {
+    name: sections[at].name,
+    line: sections[at].line,
+    role: role(sections[at], periods),
+    feeds: links[at].feeds.map(link => feed(link, parties)),
+    instructions: instructions(links[at].senders, parties),
+  })
+
+  planners = planner_order.map(at => Planner {
+    name: sections[at].name,
+    instructions: instructions(links[at].senders, parties),
+  })
+
+  title: Text = found.preamble.detail(:title)?.value else default_title
+  Factory { title, calendar: periods.calendar, stages, planners }
+}
+
+fn positions(sections: [Section]) -> List<Int> { List.filled_by(sections.size, at => at) }
+
+fn check_customer(sections: [Section]) {
+  customers = sections.filter(section => section.kind is :customer)
+  if customers.is_empty() { fail Mistake { line: none, message: "there's no customer" } }
+  if customers.get(1) is some(second) {
+    fail second.mistake("is a second customer, and a map has just one")
+  }
+
+  if not sections.any(section => section.kind is :process | :stock) {
+    fail Mistake { line: none, message: "there's no process or stock to draw" }
+  }
+}
+
+fn link_sections(sections: [Section]) -> List<Links> {
+  var by_name = Map<Text, Size>()
+  for at, section in sections {
+    key = unicode.name_key(section.name)
+    if by_name.get(key) is some(first) {
+      fail section.mistake("has a name that's already used on line {sections[first].line}")
+    }
+
+    by_name[key] = at
+  }
+
+  positions(sections).map(at => {
+    section = sections[at]
+    feeds = follow(section, :feeds, by_name)
+    if feeds.is_empty() and section.kind.keywords.has(:feeds) {
+      fail section.mistake("needs a \"feeds\" line, to say where its parts go")
+    }
+
+    if feeds.first_where(link => sections[link.section].kind is :planner | :supplier)
+        is some(link) {
+      fail link.detail.mistake("parts can't go to a {sections[link.section].kind.name}")
+    }
+
+    senders = follow(section, :told_by, by_name)
+    if senders.first_where(link => link.section == at) is some(link) {
+      fail link.detail.mistake("a {section.kind.name} can't be told by itself")
+    }
+
+    Links { feeds, senders }
+  })
+}
+
+// Looks up the name in each of the section's lines that start with `keyword`.
+fn follow(section: Section, keyword: Keyword, by_name: Map<Text, Size>) -> List<Link> {
+  var links = Map<Int, Link>()
+  for detail in section.details {
+    if detail.keyword != keyword { continue }
+    (before, after) = detail.value.cut(':')
+    name = before.trim()
+    target =
+      by_name.get(unicode.name_key(name)) else fail detail.mistake("nothing is named \"{name}\"")
+    if links.get(target) is some(first) {
+      fail detail.mistake("\"{name}\" was already named on line {first.detail.line}")
+    }
+
+    links[target] = Link { section: target, note: after?.trim(), detail }
+  }
+
+  links.values()
+}
+
+// Returns the sections that handle material, each after all that it feeds. The search starts from
+// the end of the file, so the branch that's listed first comes last, where it wins a tie for
+// slowest.
+fn flow_order(sections: [Section], links: [Links]) -> List<Int> {
+  stages = positions(sections).filter(at => sections[at].kind is not :planner).reversed()
+  edges = stages.flat_map(at => links[at].feeds.map(link => (at, Int(link.section))))
+  match graph.dependency_order(stages, edges) {
+    :sorted(order) => order
+    :cycle(members) => {
+      first = sections[members[0]]
+      names = members.map(at => sections[at].name).join(" → ")
+      fail first.mistake("feeds itself: {names} → {first.name}")
+    }
+  }
+}
+
+fn role(section: Section, periods: Periods) -> Role {
+  match section.kind {
+    :supplier => :supplier
+    :process => :process(values.seconds(required(section, :work)))
+    :stock => {
+      detail = required(section, :count)
+      :stock(values.number(detail.value, detail))
+    }
+    :customer => :customer(values.daily_demand(required(section, :demand), periods))
+    :planner | :preamble => panic("only a section that handles material becomes a stage")
+  }
+}
+
+fn required(section: Section, keyword: Keyword) -> read Detail {
+  section.detail(keyword) else fail section.mistake("needs a \"{keyword.spelling}\" line")
+}
+
+fn feed(link: Link, parties: Map<Int, Party>) -> Feed {
+  :stage(user) = parties[link.section] else panic("parts never go to a planner")
+  quantity: Positive = if link.note is some(digits) {
+    values.quantity(digits, link.detail)
+  } else {
+    whole(1)
+  }
+
+  Feed { user, quantity }
+}
+
+fn instructions(senders: [Link], parties: Map<Int, Party>) -> List<Instruction> {
+  senders.map(link => Instruction { sender: parties[link.section], means: link.note else "" })
+}
