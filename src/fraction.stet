@@ -3,6 +3,8 @@
 import big { Nat }
 import system
 
+part proofs/fraction
+
 // The number that a Fraction stands for. Claims use this schoolbook arithmetic, which doesn't
 // reduce to lowest terms, so they compare by `equals`.
 pub spec data Ratio { top: Int, bottom: Int } where top >= 0 and bottom > 0
