@@ -31,17 +31,19 @@ pub data LeadTime {
   onward: List<Onward>,  // one for each stage
 }
 
+// The lead time is the time along one branch, so parallel branches are never added together. And
+// the customer is never promised a part sooner than some other branch can deliver it.
+pub spec fn is_slowest(stages: [Stage], days: [Fraction], found: LeadTime) -> Bool {
+  is_branch(stages, found.branch)
+    and found.days.exact().equals(days_along(found.branch, days))
+    and every other: [Size] {
+      if is_branch(stages, other) { days_along(other, days).is_at_most(found.days.exact()) }
+    }
+}
+
 pub fn find(stages: Stages, days: [Fraction]) -> LeadTime {
   require days.size == stages.size
-
-  // The lead time is the time along one branch, so parallel branches are never added together.
-  claim is_branch(stages, result.branch)
-  claim result.days.exact().equals(days_along(result.branch, days))
-
-  // The customer is never promised a part sooner than some branch can deliver it.
-  claim every other: [Size] {
-    if is_branch(stages, other) { days_along(other, days).is_at_most(result.days.exact()) }
-  }
+  claim is_slowest(stages, days, result)
 
   onward = slowest_ways(stages, days)
   start = slowest_start(onward)

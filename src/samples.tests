@@ -1,0 +1,84 @@
+// Generated factories, for the tests of several modules.
+
+pub type Small = Int where 0 <= it <= 11
+
+// One stage or planner. Its users and senders are numbers that `describe` fits to the factory.
+pub data Sample {
+  kind: SampleKind,
+  amount: Small,
+  user: Small,
+  quantity: Quantity,
+  second_user: Small?,
+  senders: (Small?, Small?, Small?),
+}
+
+pub type SampleKind = process | stock | supplier | planner
+
+pub table Quantity | text: Str | top: Int | bottom: Int {
+  one              | "1"       | 1        | 1
+  four             | "4"       | 4        | 1
+  third            | "1/3"     | 1        | 3
+  two_and_a_half   | "2.5"     | 5        | 2
+}
+
+// Item 0 is the customer, who takes 6 a day, and item 1 is a process that feeds it. The samples
+// follow. A process works for `amount` hours of an 8 hour day, and a stock holds `amount` parts.
+pub data Item {
+  name: Text,
+  kind: SampleKind?,
+  amount: Int = 0,
+  feeds: List<(Int, Quantity)> = [],
+  senders: List<Int> = [],
+}
+
+pub fn items(samples: [Sample]) -> List<Item> {
+  var found: List<Item> = [
+    Item { name: "Shop", kind: none },
+    Item { name: "Pack", kind: :process, amount: 1, feeds: [(0, :one)] },
+  ]
+  var users: List<Int> = [0, 1]
+  for sample in samples.first_items(24) {
+    at = found.size
+    var item = Item {
+      name: "N{at}{" wide".repeat(sample.amount % 5)}",
+      kind: sample.kind,
+      amount: sample.amount,
+    }
+
+    if sample.kind is not :planner {
+      // Counting from the end makes long branches likely.
+      first = users[users.size - 1 - sample.user % users.size]
+      item.feeds.push((first, sample.quantity))
+      if sample.second_user is some(second) and users[second % users.size] != first {
+        item.feeds.push((users[second % users.size], :one))
+      }
+    }
+
+    if sample.kind is :process | :stock { users.push(at) }
+    found.push(item)
+  }
+
+  for index, sample in samples.first_items(24) {
+    if sample.kind is :stock { continue }
+    for choice in [sample.senders.0, sample.senders.1, sample.senders.2] {
+      sender = ((choice else continue) * (index + 1)) % found.size
+      if sender != index + 2 { found[index + 2].senders.push_unique(sender) }
+    }
+  }
+
+  found
+}
+
+pub fn describe(factory: [Item]) -> Text {
+  var text = ""
+  for item in factory {
+    text += "{item.kind?.name else "customer"} {item.name}\n"
+    if item.kind is none { text += "demand 6 per day\n" }
+    if item.kind == :process { text += "work {item.amount} h\n" }
+    if item.kind == :stock { text += "count {item.amount}\n" }
+    for (user, quantity) in item.feeds { text += "feeds {factory[user].name}: {quantity.text}\n" }
+    for sender in item.senders { text += "told by {factory[sender].name}: list\n" }
+  }
+
+  text
+}
