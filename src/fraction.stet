@@ -39,7 +39,7 @@ pub fn whole(number: u64) -> Fraction {
   Fraction { top: Nat.from_u64(number), bottom: Nat.from_u64(1) }
 }
 
-fn in_lowest_terms(top: Nat, bottom: Nat) -> Fraction {
+pub fn in_lowest_terms(top: Nat, bottom: Nat) -> Fraction {
   proved require bottom.value() > 0
   claim result.exact().equals(Ratio { top: top.value(), bottom: bottom.value() })
 

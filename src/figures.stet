@@ -1,0 +1,75 @@
+// Writes fractions for people. This is the only place where anything is rounded, and a figure that
+// was rounded says so.
+import big { Nat }
+import ./fraction { Fraction, whole }
+
+// The decimals that a quantity can have before it's clearer as a fraction.
+const max_exact_places = 6
+
+data Rounded { digits: Text, is_exact: Bool }
+
+fn divide(number: Nat, divisor: Nat) -> big.NatDivision {
+  number.div_rem(divisor) else panic("a fraction's bottom isn't zero")
+}
+
+fn scaled(number: Fraction, places: Size) -> big.NatDivision {
+  divide(number.top.mul(Nat.from_u64(10).pow(places)), number.bottom)
+}
+
+// Rounds halves up, and leaves off trailing zeros.
+fn round(number: Fraction, places: Size) -> Rounded {
+  division = scaled(number, places)
+  goes_up = division.remainder.shl(1).compare(number.bottom) >= 0
+  units = if goes_up { division.quotient.add(Nat.from_u64(1)) } else { division.quotient }
+  digits = units.decimal().pad_start(places + 1, '0')
+  point = digits.size - places
+  Rounded {
+    digits: "{digits[..point].with_commas()}.{digits[point..]}".without_trailing_zeros(),
+    is_exact: division.remainder.is_zero(),
+  }
+}
+
+// Writes a number to two decimals. A small one gets as many as it takes to show two digits, so that
+// it never looks like zero.
+pub fn number(value: Fraction) -> Text {
+  // Three decimals to ten bits is a little too few, so the loop has only a few places to add.
+  var places: Size = max(2, (value.bottom.bit_length() - value.top.bit_length()) * 3 / 10)
+  while not value.is_zero() and scaled(value, places).quotient.compare(Nat.from_u64(10)) < 0 {
+    places += 1
+  }
+
+  rounded = round(value, places)
+  if rounded.is_exact { rounded.digits } else { "≈{rounded.digits}" }
+}
+
+// Writes a number with no rounding, as 0.125 or 1/3.
+pub fn exact(value: Fraction) -> Text {
+  rounded = round(value, max_exact_places)
+  if rounded.is_exact { rounded.digits } else { "{value.top}/{value.bottom}" }
+}
+
+// Writes a number with its unit, as in "1 day" or "2.5 days".
+pub fn counted(value: Fraction, unit: Str) -> Text {
+  "{number(value)} {unit}{if value == whole(1) { "" } else { "s" }}"
+}
+
+// Writes a length of time for a sentence, as in "3 weeks" or "about 2.5 weeks".
+pub fn roughly(value: Fraction, unit: Str) -> Text {
+  rounded = round(value, 1)
+  plural = if rounded.digits == "1" { "" } else { "s" }
+  "{if rounded.is_exact { "" } else { "about " }}{rounded.digits} {unit}{plural}"
+}
+
+// Writes seconds as in "45 s" or "1 h 5 min".
+pub fn clock_time(seconds: Fraction) -> Text {
+  minutes = divide(seconds.top, seconds.bottom.mul(Nat.from_u64(60)))
+  hours = divide(minutes.quotient, Nat.from_u64(60))
+  var parts = List<Text>()
+  if not hours.quotient.is_zero() { parts.push("{hours.quotient.decimal().with_commas()} h") }
+  if not hours.remainder.is_zero() { parts.push("{hours.remainder} min") }
+  if parts.is_empty() or not minutes.remainder.is_zero() {
+    parts.push("{number(fraction.in_lowest_terms(minutes.remainder, seconds.bottom))} s")
+  }
+
+  parts.join(" ")
+}

@@ -1,0 +1,33 @@
+fn of(text: Str) -> Fraction {
+  fraction.parse(text) else panic("the test's number is well formed")
+}
+
+test "a figure is marked only if it was rounded" {
+  expect number(of("0")) == "0"
+  expect number(of("1200")) == "1,200"
+  expect number(of("4600.50")) == "4,600.5"
+  expect number(of("400/3")) == "≈133.33"
+  expect number(of("0.125")) == "≈0.13"
+  expect number(of("999.999")) == "≈1,000"
+  expect number(of("123456789012345678901234")) == "123,456,789,012,345,678,901,234"
+}
+
+test "a small figure doesn't look like zero" {
+  expect number(of("1/3000")) == "≈0.00033"
+  expect number(of("0.0000000000000000000000125")) == "≈0.000000000000000000000013"
+}
+
+test "a quantity is never rounded" {
+  expect exact(of("1/8")) == "0.125" and exact(of("2/6")) == "1/3" and exact(of("1000")) == "1,000"
+}
+
+test "units agree with their numbers" {
+  expect counted(of("1"), "day") == "1 day" and counted(of("0.5"), "day") == "0.5 days"
+  expect roughly(of("3"), "week") == "3 weeks" and roughly(of("1.01"), "week") == "about 1 week"
+}
+
+test "a time is split into hours, minutes and seconds" {
+  expect clock_time(of("0")) == "0 s" and clock_time(of("0.5")) == "0.5 s"
+  expect clock_time(of("600")) == "10 min" and clock_time(of("100")) == "1 min 40 s"
+  expect clock_time(of("90001")) == "25 h 1 s"
+}
