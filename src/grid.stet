@@ -1,0 +1,130 @@
+// Gives everything on the map a column and a row. Material moves one column to the right at each
+// stage. The slowest branch has the bottom row, next to the timeline, and the other branches merge
+// into it from above. The planners have row 0.
+import ./factory { Factory, Party }
+import ./fraction { Fraction }
+import ./lead_time { LeadTime }
+
+// A stage that feeds several others is drawn in full on its slowest way to the customer. Each of
+// its other users gets a repeat, which only names it, so that no line has to cross the map.
+pub type Content = stage(Size) | planner(Size) | repeat(Size)
+
+pub data Cell { content: Content, column: Size, row: Size }
+
+// Material that moves from one cell to another.
+pub data Flow { from: Size, to: Size, quantity: Fraction }
+
+// The cells are the factory's stages in order, then its planners in order, and then the repeats.
+pub data Grid { cells: List<Cell>, flows: List<Flow>, stage_count: Size, columns: Size, rows: Size }
+
+pub fn Grid.cell_of(self, party: Party) -> Size {
+  match party {
+    :stage(at) => at
+    :planner(at) => @stage_count + at
+  }
+}
+
+pub fn arrange(factory: Factory, slowest: LeadTime) -> Grid {
+  stage_count = factory.stages.size
+  var contents = List.filled_by(stage_count, at => Content.stage(at))
+    + List.filled_by(factory.planners.size, at => Content.planner(at))
+  var flows = List<Flow>()
+  for at, stage in factory.stages {
+    for feed in stage.feeds {
+      is_repeat = slowest.onward[at].next != feed.user
+      from = if is_repeat { contents.size } else { at }
+      if is_repeat { contents.push(:repeat(at)) }
+      flows.push(Flow { from, to: feed.user, quantity: feed.quantity })
+    }
+  }
+
+  spots = stack_branches(inputs_by_cell(factory, slowest, contents, flows))
+  columns = max(spots.values().map(spot => spot.depth + 1).max() else 0, factory.planners.size)
+  rows = (spots.values().map(spot => spot.level).max() else 0) + 2
+  planner_columns = spread(wanted_columns(factory, spots, columns), columns)
+  cells = List.filled_by(contents.size, at => match contents[at] {
+    :planner(index) => Cell { content: contents[at], column: planner_columns[index], row: 0 }
+    :stage(_) | :repeat(_) => Cell {
+      content: contents[at],
+      column: columns - 1 - spots[at].depth,
+      row: rows - 1 - spots[at].level,
+    }
+  })
+
+  Grid { cells, flows, stage_count, columns, rows }
+}
+
+// Lists the cells that feed each cell. The first will share its row, so that's the one on the
+// slowest branch, or else the first in the description that isn't a repeat.
+fn inputs_by_cell(
+  factory: Factory,
+  slowest: LeadTime,
+  contents: [Content],
+  flows: [Flow],
+) -> List<List<Size>> {
+  on_branch = Set.of(slowest.branch)
+  var inputs = List.filled(contents.size, List<Size>())
+  for flow in flows { inputs[flow.to].push(flow.from) }
+  for edit feeders in inputs {
+    feeders.sort_by(cell => match contents[cell] {
+      :stage(at) => (if on_branch.has(at) { 0 } else { 1 }, factory.stages[at].line)
+      :repeat(at) => (2, factory.stages[at].line)
+      :planner(_) => panic("a planner feeds nothing")
+    })
+  }
+
+  inputs
+}
+
+// Where a cell is, counted left from the customer and up from the slowest branch.
+data Spot { depth: Size, level: Size }
+
+// Lays each branch on the lowest level that's clear of all that's already in its columns. Side
+// branches are taken from left to right, so each one finds a clear way down to where it merges.
+fn stack_branches(inputs: [List<Size>]) -> Map<Int, Spot> {
+  var spots = Map<Int, Spot>(), skyline = List<Size>()
+  var waiting: List<(Size, Size)> = [(0, 0)]  // each branch's last cell, and that cell's depth
+  while waiting.pop() is some((last, depth)) {
+    var branch: List<Size> = [last]
+    while inputs[branch[branch.size - 1]].first() is some(input) { branch.push(input) }
+
+    skyline.grow_to(depth + branch.size, 0)
+    level = skyline[depth..depth + branch.size].max() else panic("a branch has a cell")
+    for offset, cell in branch {
+      spots[cell] = Spot { depth: depth + offset, level }
+      skyline[depth + offset] = level + 1
+      for side in reverse 1..max(inputs[cell].size, 1) {
+        waiting.push((inputs[cell][side], depth + offset + 1))
+      }
+    }
+  }
+
+  spots
+}
+
+// A planner belongs above the last stage that it tells, so that its orders all move backward. One
+// that tells no stage belongs above the customer.
+fn wanted_columns(factory: Factory, spots: Map<Int, Spot>, columns: Size) -> List<Int> {
+  var depths = List<Int?>.filled(factory.planners.size, none)
+  for at, stage in factory.stages {
+    for instruction in stage.instructions {
+      :planner(index) = instruction.sender else continue
+      depths[index] = min(depths[index] else spots[at].depth, spots[at].depth)
+    }
+  }
+
+  depths.map(depth => columns - 1 - (depth else 0))
+}
+
+// Gives each planner a column of its own, as near as there's room to the one that it wants.
+fn spread(wanted: [Int], columns: Size) -> List<Size> {
+  order = List.filled_by(wanted.size, at => at).sorted_by(at => -wanted[at])
+  var given = List<Size>.filled(wanted.size, 0), taken: Int = columns
+  for rank, at in order {
+    still_to_place = order.size - 1 - rank
+    taken = max(min(wanted[at], taken - 1), still_to_place)
+    given[at] = taken
+  }
+
+  given
+}
