@@ -1,0 +1,118 @@
+// Turns the grid into pixels. Each column is as wide as its widest card and each row as tall as its
+// tallest. Lines run only in the gaps between them, so they can't cross a card.
+import ./analysis { Analysis }
+import ./cards { Card }
+import ./factory { Factory }
+import ./figures
+import ./fraction { whole }
+import ./grid { Content, Flow, Grid }
+import ./lettering
+
+// The room that's left for the bands' captions, and for the header.
+pub const left_margin = 52
+pub const top_margin = 150
+
+// How far below a card's top the material enters and leaves it.
+pub const material_drop = 28
+pub const quantity_font = 13
+
+const gutter_width = 34
+const channel_height = 30
+
+// How far before a card the branches that feed it merge.
+const merge_distance = 22
+
+pub data Point { x: Int, y: Int }
+pub data Box { content: Content, card: Card, left: Int, top: Int, right: Int, bottom: Int }
+
+pub fn Box.middle(self) -> Int { (@left + @right) / 2 }
+
+// `quantity` is written at the line's start, and is empty if one part goes into each.
+pub data MaterialLine { flow: Flow, points: List<Point>, quantity: Text, is_slowest: Bool }
+
+// There's a box for each of the grid's cells, so a stage has the same position here as in its
+// factory.
+pub data Layout {
+  boxes: List<Box>,
+  material: List<MaterialLine>,
+  material_top: Int,
+  right: Int,
+  bottom: Int,
+}
+
+// The columns or the rows. Gap n comes just before band n, and one more gap follows the last band.
+data Bands { starts: List<Int>, ends: List<Int>, limit: Int }
+
+fn line_up(origin: Int, sizes: [Int], gaps: [Int]) -> Bands {
+  var bands = Bands { starts: [], ends: [], limit: origin + gaps[0] }
+  for at, size in sizes {
+    bands.starts.push(bands.limit)
+    bands.ends.push(bands.limit + size)
+    bands.limit += size + gaps[at + 1]
+  }
+
+  bands
+}
+
+pub fn lay_out(factory: Factory, analysis: Analysis) -> Layout {
+  places = grid.arrange(factory, analysis.lead_time)
+  faces = places.cells.map(cell => cards.card_for(cell.content, factory, analysis))
+
+  var widths = List.filled(places.columns, 0), heights = List.filled(places.rows, 0)
+  for at, cell in places.cells {
+    widths[cell.column] = max(widths[cell.column], faces[at].width())
+    heights[cell.row] = max(heights[cell.row], faces[at].height())
+  }
+
+  columns = line_up(left_margin, widths, quantity_room(places).map(room => room + gutter_width))
+  rows = line_up(top_margin, heights, List.filled(places.rows + 1, channel_height))
+  boxes = List.filled_by(places.cells.size, at => {
+    cell = places.cells[at]
+    height = faces[at].height()
+
+    // Planners stand on the bottom of their row, where their orders leave.
+    top = if cell.row == 0 { rows.ends[0] - height } else { rows.starts[cell.row] }
+    left = columns.starts[cell.column]
+    right = columns.ends[cell.column]
+    Box { content: cell.content, card: faces[at], left, top, right, bottom: top + height }
+  })
+
+  Layout {
+    material: places.flows.map(flow => material_line(flow, boxes, places)),
+    boxes,
+    material_top: rows.starts[1],
+    right: columns.limit,
+    bottom: rows.limit,
+  }
+}
+
+fn quantity_label(flow: Flow) -> Text {
+  if flow.quantity == whole(1) { "" } else { "×{figures.exact(flow.quantity)}" }
+}
+
+// How much of each gutter its quantities take.
+fn quantity_room(places: Grid) -> List<Int> {
+  var room = List.filled(places.columns + 1, 0)
+  for flow in places.flows {
+    edit widest = room[places.cells[flow.to].column]
+    widest = max(widest, lettering.width(quantity_label(flow), quantity_font))
+  }
+
+  room
+}
+
+fn material_line(flow: Flow, boxes: [Box], places: Grid) -> MaterialLine {
+  start = Point { x: boxes[flow.from].right, y: boxes[flow.from].top + material_drop }
+  end = Point { x: boxes[flow.to].left, y: boxes[flow.to].top + material_drop }
+  turn = end.x - merge_distance
+  MaterialLine {
+    flow,
+    points: if start.y == end.y {
+      [start, end]
+    } else {
+      [start, Point { x: turn, y: start.y }, Point { x: turn, y: end.y }, end]
+    },
+    quantity: quantity_label(flow),
+    is_slowest: places.cells[flow.from].row == places.rows - 1,
+  }
+}
