@@ -119,7 +119,10 @@ pub fn Card.heading_bottom(self) -> Int {
   @shape.roof + @heading.size * heading_spacing + if @shape is :process { 14 } else { padding }
 }
 
+pub fn Card.lines_top(self) -> Int {
+  @heading_bottom() + if @shape is :process { 4 } else { 0 }
+}
+
 pub fn Card.height(self) -> Int {
-  lines_top = @heading_bottom() + if @shape is :process { 4 } else { 0 }
-  lines_top + @lines.size * line_spacing + padding + if @flag is none { 0 } else { flag_height }
+  @lines_top() + @lines.size * line_spacing + padding + if @flag is none { 0 } else { flag_height }
 }
