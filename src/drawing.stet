@@ -2,26 +2,40 @@
 import markup
 import ./analysis
 import ./factory { Factory }
+import ./ladder
 import ./layout { Layout, MaterialLine, left_margin }
 import ./lettering
 import ./svg { Font, Pen, ink }
 import ./symbols
+import ./timeline
 
 const title_font = 24
+const right_margin = 28
 const side_branch_color = "#8792a0"
 
 pub fn draw(factory: Factory) -> Text {
   figured = analysis.analyze(factory)
   map = layout.lay_out(factory, figured)
-  width = max(map.right, 2 * left_margin + lettering.width(factory.title, title_font))
+  steps = timeline.steps(figured.lead_time.branch, factory.stages, map.boxes)
+  floor = timeline.floor(map.boxes)
 
-  // The slowest branch goes over the others where they merge.
+  totals = ladder.totals(figured)
+  totals_left = map.boxes[0].left
+  width = max(
+    max(map.right, totals_left + ladder.totals_width(totals) + right_margin),
+    left_margin + lettering.width(factory.title, title_font) + right_margin,
+  )
+
   var parts: List<Html> = [
     svg.text(factory.title, left_margin, 44, Font { size: title_font, is_bold: true }),
+    ladder.guides(steps, map.boxes),
   ]
+
+  // The slowest branch goes over the others where they merge.
   for line in map.material.sorted_by(line => line.is_slowest) { parts.push(material(line, map)) }
   for box in map.boxes { parts.push(symbols.draw(box)) }
-  svg.document(factory.title, width, map.bottom, parts)
+  parts += [ladder.draw(steps, factory, figured), ladder.draw_totals(totals, totals_left, floor)]
+  svg.document(factory.title, width, floor + ladder.height, parts)
 }
 
 fn material_pen(is_slowest: Bool) -> Pen {

@@ -25,6 +25,10 @@ pub fn Grid.cell_of(self, party: Party) -> Size {
 }
 
 pub fn arrange(factory: Factory, slowest: LeadTime) -> Grid {
+  claim every at in 0..factory.stages.size {
+    at < result.cells.size and result.cells[at].content == :stage(at)
+  }
+
   stage_count = factory.stages.size
   var contents = List.filled_by(stage_count, at => Content.stage(at))
     + List.filled_by(factory.planners.size, at => Content.planner(at))

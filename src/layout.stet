@@ -32,13 +32,7 @@ pub data MaterialLine { flow: Flow, points: List<Point>, quantity: Text, is_slow
 
 // There's a box for each of the grid's cells, so a stage has the same position here as in its
 // factory.
-pub data Layout {
-  boxes: List<Box>,
-  material: List<MaterialLine>,
-  material_top: Int,
-  right: Int,
-  bottom: Int,
-}
+pub data Layout { boxes: List<Box>, material: List<MaterialLine>, material_top: Int, right: Int }
 
 // The columns or the rows. Gap n comes just before band n, and one more gap follows the last band.
 data Bands { starts: List<Int>, ends: List<Int>, limit: Int }
@@ -55,6 +49,10 @@ fn line_up(origin: Int, sizes: [Int], gaps: [Int]) -> Bands {
 }
 
 pub fn lay_out(factory: Factory, analysis: Analysis) -> Layout {
+  claim every at in 0..factory.stages.size {
+    at < result.boxes.size and result.boxes[at].content == :stage(at)
+  }
+
   places = grid.arrange(factory, analysis.lead_time)
   faces = places.cells.map(cell => cards.card_for(cell.content, factory, analysis))
 
@@ -82,7 +80,6 @@ pub fn lay_out(factory: Factory, analysis: Analysis) -> Layout {
     boxes,
     material_top: rows.starts[1],
     right: columns.limit,
-    bottom: rows.limit,
   }
 }
 

@@ -38,7 +38,7 @@ test "each box holds its card, and no box covers another" (drawn: List<Sample>) 
   map = laid_out(drawn)
   for at, box in map.boxes {
     expect box.right - box.left >= box.card.width() and box.bottom - box.top == box.card.height()
-    expect box.right <= map.right and box.bottom <= map.bottom
+    expect box.right <= map.right
     expect (box.top < map.material_top) == (box.content is :planner(_))
     corners = (Point { x: box.left, y: box.top }, Point { x: box.right, y: box.bottom })
     expect not map.boxes[..at].any(other => enters(corners.0, corners.1, other))
