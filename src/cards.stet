@@ -30,6 +30,7 @@ pub type Line =
   | result(Text)
   | sender(name: Text, key: Party?)  // the first line of a name has a key to its arrow's color
   | means(Text)
+  | told_by
 
 // `tooltip` has the figures with no rounding.
 pub data Card {
@@ -87,7 +88,8 @@ fn wrap(text: Str, font_size: Int, shape: Shape) -> List<Text> {
 }
 
 fn told_by(instructions: [Instruction], factory: Factory) -> List<Line> {
-  var lines = List<Line>()
+  if instructions.is_empty() { return [] }
+  var lines: List<Line> = [:told_by]
   for instruction in instructions {
     for index, text in wrap(factory.name_of(instruction.sender), line_font, :process) {
       lines.push(:sender(text, if index == 0 { instruction.sender } else { none }))
@@ -104,6 +106,7 @@ fn Line.width(self) -> Int {
     :figure(label, value) => lettering.width("{label}  {value}", line_font)
     :remark(text) | :result(text) => lettering.width(text, line_font)
     :sender(text, _) | :means(text) => sender_indent + lettering.width(text, line_font)
+    :told_by => 0  // It's narrower than any card.
   }
 }
 

@@ -26,6 +26,7 @@ test "a process shows its work, its demand and who tells it" {
   expect card.lines == [
     :figure("Work", "1 min 30 s"),
     :figure("Demand", "100 a day"),
+    :told_by,
     :sender("Shop", :stage(0)),
     :means("call-off"),
   ]

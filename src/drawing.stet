@@ -3,7 +3,7 @@ import markup
 import ./analysis
 import ./factory { Factory }
 import ./ladder
-import ./layout { Layout, MaterialLine, left_margin }
+import ./layout { Layout, MaterialLine, OrderLine, left_margin }
 import ./lettering
 import ./svg { Font, Pen, ink }
 import ./symbols
@@ -33,6 +33,7 @@ pub fn draw(factory: Factory) -> Text {
 
   // The slowest branch goes over the others where they merge.
   for line in map.material.sorted_by(line => line.is_slowest) { parts.push(material(line, map)) }
+  for line in map.orders { parts.push(order(line, map)) }
   for box in map.boxes { parts.push(symbols.draw(box)) }
   parts += [ladder.draw(steps, factory, figured), ladder.draw_totals(totals, totals_left, floor)]
   svg.document(factory.title, width, floor + ladder.height, parts)
@@ -43,7 +44,6 @@ fn material_pen(is_slowest: Bool) -> Pen {
 }
 
 fn material(line: MaterialLine, map: Layout) -> Html {
-  start = line.points[0]
   var points = copy line.points
   points[0].x -= symbols.inset(map.boxes[line.flow.from])
   points[points.size - 1].x += symbols.inset(map.boxes[line.flow.to])
@@ -51,5 +51,12 @@ fn material(line: MaterialLine, map: Layout) -> Html {
   arrow = svg.arrow(points, material_pen(line.is_slowest))
   if line.quantity.is_empty() { return arrow }
   font = Font { size: layout.quantity_font, is_bold: true }
-  Html.join([arrow, svg.text(line.quantity, start.x + 4, start.y - 9, font)])
+  Html.join([arrow, svg.text(line.quantity, points[0].x + 6, points[0].y - 9, font)])
+}
+
+fn order(line: OrderLine, map: Layout) -> Html {
+  // The line starts behind its sender's roof, which doesn't fill its box.
+  var points = copy line.points
+  points[0].y += map.boxes[line.from].card.shape.roof
+  svg.arrow(points, symbols.order_pen(line.sender))
 }

@@ -2,11 +2,12 @@
 // tallest. Lines run only in the gaps between them, so they can't cross a card.
 import ./analysis { Analysis }
 import ./cards { Card }
-import ./factory { Factory }
+import ./factory { Factory, Party }
 import ./figures
 import ./fraction { whole }
 import ./grid { Content, Flow, Grid }
 import ./lettering
+import ./routes { End, Route, Routes }
 
 // The room that's left for the bands' captions, and for the header.
 pub const left_margin = 52
@@ -16,8 +17,14 @@ pub const top_margin = 150
 pub const material_drop = 28
 pub const quantity_font = 13
 
-const gutter_width = 34
-const channel_height = 30
+const gutter_width = 38
+const channel_height = 36
+const track_spacing = 12
+const port_spacing = 16
+
+// How far a gap's first track is from the cards that follow the gap.
+const channel_inset = 24
+const gutter_inset = 34
 
 // How far before a card the branches that feed it merge.
 const merge_distance = 22
@@ -30,12 +37,24 @@ pub fn Box.middle(self) -> Int { (@left + @right) / 2 }
 // `quantity` is written at the line's start, and is empty if one part goes into each.
 pub data MaterialLine { flow: Flow, points: List<Point>, quantity: Text, is_slowest: Bool }
 
+pub data OrderLine { sender: Party, from: Size, to: Size, points: List<Point> }
+
 // There's a box for each of the grid's cells, so a stage has the same position here as in its
 // factory.
-pub data Layout { boxes: List<Box>, material: List<MaterialLine>, material_top: Int, right: Int }
+pub data Layout {
+  boxes: List<Box>,
+  material: List<MaterialLine>,
+  orders: List<OrderLine>,
+  material_top: Int,
+  right: Int,
+}
 
 // The columns or the rows. Gap n comes just before band n, and one more gap follows the last band.
 data Bands { starts: List<Int>, ends: List<Int>, limit: Int }
+
+fn Bands.gap_end(self, gap: Size) -> Int {
+  if gap == @starts.size { @limit } else { @starts[gap] }
+}
 
 fn line_up(origin: Int, sizes: [Int], gaps: [Int]) -> Bands {
   var bands = Bands { starts: [], ends: [], limit: origin + gaps[0] }
@@ -55,15 +74,20 @@ pub fn lay_out(factory: Factory, analysis: Analysis) -> Layout {
 
   places = grid.arrange(factory, analysis.lead_time)
   faces = places.cells.map(cell => cards.card_for(cell.content, factory, analysis))
+  ways = routes.plan(factory, places)
 
   var widths = List.filled(places.columns, 0), heights = List.filled(places.rows, 0)
   for at, cell in places.cells {
-    widths[cell.column] = max(widths[cell.column], faces[at].width())
+    ports_width = (ways.port_counts[at] + 1) * port_spacing
+    widths[cell.column] = max(widths[cell.column], max(faces[at].width(), ports_width))
     heights[cell.row] = max(heights[cell.row], faces[at].height())
   }
 
-  columns = line_up(left_margin, widths, quantity_room(places).map(room => room + gutter_width))
-  rows = line_up(top_margin, heights, List.filled(places.rows + 1, channel_height))
+  var gutters = ways.gutters.counts.map(tracks => gutter_width + tracks * track_spacing)
+  for at, room in quantity_room(places) { gutters[at] += room }
+  channels = ways.channels.counts.map(tracks => channel_height + tracks * track_spacing)
+  columns = line_up(left_margin, widths, gutters)
+  rows = line_up(top_margin, heights, channels)
   boxes = List.filled_by(places.cells.size, at => {
     cell = places.cells[at]
     height = faces[at].height()
@@ -77,6 +101,7 @@ pub fn lay_out(factory: Factory, analysis: Analysis) -> Layout {
 
   Layout {
     material: places.flows.map(flow => material_line(flow, boxes, places)),
+    orders: ways.all.map(route => order_line(route, ways, boxes, columns, rows)),
     boxes,
     material_top: rows.starts[1],
     right: columns.limit,
@@ -111,5 +136,38 @@ fn material_line(flow: Flow, boxes: [Box], places: Grid) -> MaterialLine {
     },
     quantity: quantity_label(flow),
     is_slowest: places.cells[flow.from].row == places.rows - 1,
+  }
+}
+
+fn order_line(route: Route, ways: Routes, boxes: [Box], columns: Bands, rows: Bands) -> OrderLine {
+  sender = route.from.cell
+  start = port_point(route.from, ways, boxes)
+  end = port_point(route.to, ways, boxes)
+  leaving = track_y(route.from.channel, sender, ways, rows)
+  arriving = track_y(route.to.channel, sender, ways, rows)
+
+  var points: List<Point> = [start, Point { x: start.x, y: leaving }]
+  if route.gutter is some(gutter) {
+    track = ways.gutters.by_sender[(gutter, sender)]
+    x = columns.gap_end(gutter) - gutter_inset - track * track_spacing
+    points += [Point { x, y: leaving }, Point { x, y: arriving }]
+  }
+
+  points += [Point { x: end.x, y: arriving }, end]
+  OrderLine { sender: route.sender, from: sender, to: route.to.cell, points }
+}
+
+fn track_y(channel: Size, sender: Size, ways: Routes, rows: Bands) -> Int {
+  rows.gap_end(channel) - channel_inset - ways.channels.by_sender[(channel, sender)] * track_spacing
+}
+
+// A planner's ports are half a space over, so that they never line up with those of a stage below.
+fn port_point(end: End, ways: Routes, boxes: [Box]) -> Point {
+  box = boxes[end.cell]
+  x = box.middle() + (end.port - ways.port_counts[end.cell] / 2) * port_spacing
+  if box.content is :planner(_) {
+    Point { x: x + port_spacing / 2, y: box.bottom }
+  } else {
+    Point { x, y: box.top }
   }
 }

@@ -57,3 +57,36 @@ test "material moves right between the boxes, and only meets where it merges" (
     }
   }
 }
+
+// Whether two lines are side by side for some way, too close to tell apart.
+fn run_together(one: [Point], other: [Point]) -> Bool {
+  segments(one).any(((a, b)) => segments(other).any(((c, d)) => {
+    shared_x = min(max(a.x, b.x), max(c.x, d.x)) - max(min(a.x, b.x), min(c.x, d.x))
+    shared_y = min(max(a.y, b.y), max(c.y, d.y)) - max(min(a.y, b.y), min(c.y, d.y))
+    (a.y == b.y and c.y == d.y and shared_y > -8 and shared_x >= 0)
+      or (a.x == b.x and c.x == d.x and shared_x > -8 and shared_y >= 0)
+  }))
+}
+
+fn is_on_edge(point: Point, box: Box) -> Bool {
+  box.left < point.x < box.right and (point.y == box.top or point.y == box.bottom)
+}
+
+test "each order joins its sender to its receiver, on a line of its own" (drawn: List<Sample>) {
+  items = samples.items(drawn)
+  map = laid_out(drawn)
+  names = map.boxes.map(box => box.card.heading.join(" "))
+  expect map.orders.map(line => (names[line.from], names[line.to])).sorted()
+    == items.flat_map(item => item.senders.map(at => (items[at].name, item.name))).sorted()
+
+  for at, line in map.orders {
+    expect is_on_edge(line.points[0], map.boxes[line.from])
+    expect is_on_edge(line.points[line.points.size - 1], map.boxes[line.to])
+    expect stays_clear(line.points, map.boxes)
+    expect line.points.all(point => left_margin < point.x < map.right)
+    expect not map.material.any(other => run_together(line.points, other.points))
+    for other in map.orders[..at] {
+      expect other.from == line.from or not run_together(line.points, other.points)
+    }
+  }
+}

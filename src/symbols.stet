@@ -11,7 +11,7 @@ pub const wait_color = "#f5b83d"
 pub const wait_ink = "#8a5300"
 pub const flag_color = "#c62828"
 
-const planner_colors: List<Text> = ["#1d63c9", "#0b8a9c", "#b0367f", "#6b7a12", "#39398f"]
+const planner_colors: List<Text> = ["#1d63c9", "#c0308c", "#0b8a9c", "#6b7a12", "#6d4c33"]
 const customer_color = "#d2600a"
 const signal_color = "#7a45c2"
 
@@ -112,6 +112,8 @@ fn draw_line(line: Line, box: Box, baseline: Int) -> Html {
     ])
     :sender(name, none) => svg.text(name, indent, baseline, plain)
     :means(words) => svg.text(words, indent, baseline, quiet)
+    :told_by =>
+      svg.text("TOLD BY", box.left + padding, baseline + 1, Font { size: 9, color: muted })
   }
 }
 
