@@ -2,14 +2,13 @@
 import markup
 import ./analysis
 import ./factory { Factory }
+import ./header
 import ./ladder
 import ./layout { Layout, MaterialLine, OrderLine, left_margin }
-import ./lettering
 import ./svg { Font, Pen, ink }
 import ./symbols
 import ./timeline
 
-const title_font = 24
 const right_margin = 28
 const side_branch_color = "#8792a0"
 
@@ -19,17 +18,15 @@ pub fn draw(factory: Factory) -> Text {
   steps = timeline.steps(figured.lead_time.branch, factory.stages, map.boxes)
   floor = timeline.floor(map.boxes)
 
+  summary = header.summarize(factory, figured)
   totals = ladder.totals(figured)
   totals_left = map.boxes[0].left
   width = max(
     max(map.right, totals_left + ladder.totals_width(totals) + right_margin),
-    left_margin + lettering.width(factory.title, title_font) + right_margin,
+    left_margin + summary.width() + right_margin,
   )
 
-  var parts: List<Html> = [
-    svg.text(factory.title, left_margin, 44, Font { size: title_font, is_bold: true }),
-    ladder.guides(steps, map.boxes),
-  ]
+  var parts: List<Html> = [summary.draw(width - right_margin), ladder.guides(steps, map.boxes)]
 
   // The slowest branch goes over the others where they merge.
   for line in map.material.sorted_by(line => line.is_slowest) { parts.push(material(line, map)) }

@@ -1,0 +1,40 @@
+import ./reader
+
+// The customer takes one part a day, so the count is in days.
+fn header_for(work: Str, count: Str) -> Header {
+  factory = reader.read("""
+    customer Shop
+      demand 1 per day
+    process Glue
+      work {work}
+      feeds Shop
+    stock Legs
+      count {count}
+      feeds Glue
+    """)
+  summarize(factory, analysis.analyze(factory))
+}
+
+test "the headline uses the largest unit that the lead time fills" {
+  expect header_for("10 min", "15").headline == "10 min of work takes about 3 weeks to deliver"
+  expect header_for("8 h", "4").headline == "8 h of work takes 1 week to deliver"
+  expect header_for("4 h", "2").headline == "4 h of work takes 2.5 days to deliver"
+  expect header_for("10 min", "1/4").headline == "10 min of work takes 2 h 10 min to deliver"
+}
+
+test "the details name the longest wait" {
+  expect header_for("8 h", "3").details
+    == "Work is 25% of the lead time. The longest wait on the slowest branch is 3 days, at Legs. "
+      + "A working day is 8 h, and a week is 5 days."
+}
+
+test "a factory that takes no time has no share of work" {
+  found = header_for("0 s", "0")
+  expect found.work_share is none and found.details == "A working day is 8 h, and a week is 5 days."
+}
+
+test "the bar is to scale, and shows even a little work" {
+  expect work_pixels(whole(1).over(whole(4)), 800) == 200
+  expect work_pixels(whole(1).over(whole(100_000)), 800) == 1
+  expect work_pixels(whole(0), 800) == 0 and work_pixels(whole(1), 800) == 800
+}
