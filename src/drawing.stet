@@ -5,12 +5,15 @@ import ./factory { Factory }
 import ./header
 import ./ladder
 import ./layout { Layout, MaterialLine, OrderLine, left_margin }
-import ./svg { Font, Pen, ink }
+import ./legend
+import ./svg { Font }
 import ./symbols
 import ./timeline
 
 const right_margin = 28
-const side_branch_color = "#8792a0"
+
+// The room between the material's cards and the edges of its band.
+const band_margin = 12
 
 pub fn draw(factory: Factory) -> Text {
   figured = analysis.analyze(factory)
@@ -23,21 +26,23 @@ pub fn draw(factory: Factory) -> Text {
   totals_left = map.boxes[0].left
   width = max(
     max(map.right, totals_left + ladder.totals_width(totals) + right_margin),
-    left_margin + summary.width() + right_margin,
+    left_margin + max(summary.width(), legend.width()) + right_margin,
   )
 
-  var parts: List<Html> = [summary.draw(width - right_margin), ladder.guides(steps, map.boxes)]
+  time_bottom = floor + ladder.height
+  var parts: List<Html> = [
+    legend.bands(map.material_top - band_margin, floor + 2 * band_margin, time_bottom, width),
+    legend.draw(time_bottom),
+    summary.draw(width - right_margin),
+    ladder.guides(steps, map.boxes),
+  ]
 
   // The slowest branch goes over the others where they merge.
   for line in map.material.sorted_by(line => line.is_slowest) { parts.push(material(line, map)) }
   for line in map.orders { parts.push(order(line, map)) }
   for box in map.boxes { parts.push(symbols.draw(box)) }
   parts += [ladder.draw(steps, factory, figured), ladder.draw_totals(totals, totals_left, floor)]
-  svg.document(factory.title, width, floor + ladder.height, parts)
-}
-
-fn material_pen(is_slowest: Bool) -> Pen {
-  if is_slowest { Pen { color: ink, width: 4 } } else { Pen { color: side_branch_color, width: 3 } }
+  svg.document(factory.title, width, time_bottom + legend.height, parts)
 }
 
 fn material(line: MaterialLine, map: Layout) -> Html {
@@ -45,7 +50,7 @@ fn material(line: MaterialLine, map: Layout) -> Html {
   points[0].x -= symbols.inset(map.boxes[line.flow.from])
   points[points.size - 1].x += symbols.inset(map.boxes[line.flow.to])
 
-  arrow = svg.arrow(points, material_pen(line.is_slowest))
+  arrow = svg.arrow(points, symbols.material_pen(line.is_slowest))
   if line.quantity.is_empty() { return arrow }
   font = Font { size: layout.quantity_font, is_bold: true }
   Html.join([arrow, svg.text(line.quantity, points[0].x + 6, points[0].y - 9, font)])

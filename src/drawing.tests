@@ -43,6 +43,14 @@ test "the chair's timeline follows its legs, and leaves out its cushions" {
     == ["Waiting", "15 days", "Working", "10 min", "Lead time", "≈15.02 days"]
 }
 
+test "the legend fits on even the smallest map" {
+  picture = draw(reader.read("customer A\ndemand 1 per day\nstock B\ncount 1\nfeeds A"))
+  key = groups(picture, "legend")[0]
+  expect texts(key).has("Slowest branch") and texts(key).has("Rounded")
+  last = key.body.lines().last() else panic("the legend has lines")
+  expect number_after(last, "<text x=\"") + 60 < number_after(picture, "width=\"")
+}
+
 test "each step is beneath its own card, with no card between them" (drawn: List<Sample>) {
   picture = draw(reader.read(samples.describe(samples.items(drawn))))
   stages = groups(picture, "process") + groups(picture, "stock")

@@ -24,6 +24,11 @@ pub fn text(words: Str, x: Int, baseline: Int, font: Font, anchor: Anchor = :sta
     """
 }
 
+// Draws text that reads upward, centered on a point.
+pub fn sideways_text(words: Str, x: Int, y: Int, font: Font) -> Html {
+  "<g transform='rotate(-90 {x} {y})'>{text(words, x, y, font, :middle)}</g>\n"
+}
+
 pub fn rectangle(left: Int, top: Int, right: Int, bottom: Int, fill: Str) -> Html {
   "<rect x='{left}' y='{top}' width='{right - left}' height='{bottom - top}' fill='{fill}'/>\n"
 }

@@ -14,8 +14,13 @@ pub const flag_color = "#c62828"
 const planner_colors: List<Text> = ["#1d63c9", "#c0308c", "#0b8a9c", "#6b7a12", "#6d4c33"]
 const customer_color = "#d2600a"
 const signal_color = "#7a45c2"
+const side_branch_color = "#8792a0"
 
 const triangle_half_width = 26
+
+pub fn material_pen(is_slowest: Bool) -> Pen {
+  if is_slowest { Pen { color: ink, width: 4 } } else { Pen { color: side_branch_color, width: 3 } }
+}
 
 // Orders from the shop floor, such as kanban cards, are dashed.
 pub fn order_pen(sender: Party) -> Pen {
