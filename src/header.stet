@@ -82,9 +82,11 @@ pub fn Header.draw(self, right: Int) -> Html {
 // The timeline's steps are as wide as their cards, so this bar shows work and waiting to scale.
 fn share_bar(share: Fraction, right: Int) -> Html {
   split = left_margin + work_pixels(share, right - left_margin)
-  svg.group("share", "Working and waiting, to scale", [
+  caption = "Working and waiting, to scale"
+  svg.group("share", caption, [
     svg.rectangle(left_margin, 108, split, 122, work_color),
     svg.rectangle(split, 108, right, 122, wait_color),
+    svg.text(caption, left_margin, 137, Font { size: 11, color: muted }),
   ])
 }
 

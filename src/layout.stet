@@ -22,6 +22,10 @@ const channel_height = 36
 const track_spacing = 12
 const port_spacing = 16
 
+// A planner's ports are moved right by two and a half spaces. The half keeps them from lining up
+// with those of a stage below, and the rest leaves room for a clean turn.
+const planner_port_shift = 40
+
 // How far a gap's first track is from the cards that follow the gap.
 const channel_inset = 24
 const gutter_inset = 34
@@ -78,7 +82,8 @@ pub fn lay_out(factory: Factory, analysis: Analysis) -> Layout {
 
   var widths = List.filled(places.columns, 0), heights = List.filled(places.rows, 0)
   for at, cell in places.cells {
-    ports_width = (ways.port_counts[at] + 1) * port_spacing
+    shift = if cell.content is :planner(_) { planner_port_shift } else { 0 }
+    ports_width = (ways.port_counts[at] + 1) * port_spacing + 2 * shift
     widths[cell.column] = max(widths[cell.column], max(faces[at].width(), ports_width))
     heights[cell.row] = max(heights[cell.row], faces[at].height())
   }
@@ -161,12 +166,11 @@ fn track_y(channel: Size, sender: Size, ways: Routes, rows: Bands) -> Int {
   rows.gap_end(channel) - channel_inset - ways.channels.by_sender[(channel, sender)] * track_spacing
 }
 
-// A planner's ports are half a space over, so that they never line up with those of a stage below.
 fn port_point(end: End, ways: Routes, boxes: [Box]) -> Point {
   box = boxes[end.cell]
   x = box.middle() + (end.port - ways.port_counts[end.cell] / 2) * port_spacing
   if box.content is :planner(_) {
-    Point { x: x + port_spacing / 2, y: box.bottom }
+    Point { x: x + planner_port_shift, y: box.bottom }
   } else {
     Point { x, y: box.top }
   }
