@@ -42,7 +42,9 @@ fn run(options: Options) {
     fail Failure.write_failed("couldn't write the map: {e}")
   }
 
-  for warning in flags.warnings(factory) { io.print_error("vsm: warning: {warning}") }
+  for warning in flags.warnings(factory) {
+    Log.line("vsm: warning: {system.unquoted_line(warning)}")
+  }
 }
 
 // Prints the message on standard error, with any control characters escaped, and returns the code.

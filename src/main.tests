@@ -41,6 +41,14 @@ test "flagged processes are named, and still get their map" with scenarios {
   })
 }
 
+test "a name can't put control codes in a warning or in the map" with scenarios {
+  with_tool(() => {
+    result = run_command("", input: "{small}\nprocess \u{1B}[31mRed\nwork 1 s\nfeeds Stools")
+    expect result.exit_code == 0 and result.stderr.contains("[31mRed")
+    expect not result.stderr.contains("\u{1B}") and not result.stdout.contains("\u{1B}")
+  })
+}
+
 test "a mistake is reported with its line, and leaves the old map alone" with scenarios {
   with_tool(() => {
     scenarios.write_file("map.svg", "old")
