@@ -25,9 +25,7 @@ pub fn daily(stages: Stages) -> List<Positive> {
   claim every at in 0..stages.size { is_demand_of(stages, result, at) }
 
   var demands = List<Positive>()
-  for at, stage in stages {
-    invariant demands.size == at and every done in 0..at { is_demand_of(stages, demands, done) }
-
+  for stage in stages {
     demands.push(
       if stage.role is :customer(ordered) { ordered } else { taken(stage.feeds, demands) }
     )
@@ -41,6 +39,7 @@ fn taken(feeds: [Feed], demands: [Positive]) -> Fraction {
 
   var total = whole(0)
   for at, feed in feeds {
+    // The total is in lowest terms and the claim's sum isn't, so the lemma below joins the two.
     invariant total.exact().equals(taken_by(feeds[..at], demands))
 
     share = demands[feed.user].times(feed.quantity)

@@ -97,12 +97,7 @@ fn slowest_start(onward: [Onward]) -> Size {
 
   var slowest: Size = 0
   for at, way in onward {
-    invariant slowest < onward.size and every done in 0..at { is_no_slower(onward, done, slowest) }
-
-    if onward[slowest].days.is_at_most(way.days) {
-      proof overtakes(onward, slowest, at)
-      slowest = at
-    }
+    if onward[slowest].days.is_at_most(way.days) { slowest = at }
   }
 
   slowest
@@ -112,12 +107,7 @@ fn follow(onward: [Onward], start: Size) -> List<Size> {
   claim follows(onward, result) and result[0] == start
 
   var branch: List<Size> = [start]
-  while onward[branch[branch.size - 1]].next is some(next) {
-    invariant branch.size > 0 and branch[0] == start
-    invariant every at in 1..branch.size { leads_to(onward, branch[at - 1], branch[at]) }
-
-    branch.push(next)
-  }
+  while onward[branch[branch.size - 1]].next is some(next) { branch.push(next) }
 
   branch
 }

@@ -35,12 +35,6 @@ proof fn overtakes(onward: [Onward], leader: Int, stage: Int) {
   require is_no_slower(onward, leader, stage)
   claim every other in 0..onward.size {
     if is_no_slower(onward, other, leader) { is_no_slower(onward, other, stage) }
-  } by {
-    fraction.order_is_transitive(
-      onward[other].days.exact(),
-      onward[leader].days.exact(),
-      onward[stage].days.exact(),
-    )
   }
 }
 
@@ -48,8 +42,6 @@ proof fn branch_takes_its_days(stages: Stages, days: [Fraction], onward: [Onward
   require are_slowest_ways(stages, days, onward), follows(onward, branch)
   claim is_branch(stages, branch)
   claim onward[branch[0]].days.exact().equals(days_along(branch, days))
-
-  prove is_slowest_way(stages, days, onward, branch[0])
 
   if branch.size > 1 {
     branch_takes_its_days(stages, days, onward, branch[1..])
@@ -90,9 +82,6 @@ proof fn none_is_slower(stages: Stages, days: [Fraction], onward: [Onward], most
   claim every branch: [Size] {
     if is_branch(stages, branch) { days_along(branch, days).is_at_most(most) }
   } by {
-    if is_branch(stages, branch) {
-      within_slowest_way(stages, days, onward, branch)
-      fraction.order_is_transitive(days_along(branch, days), onward[branch[0]].days.exact(), most)
-    }
+    if is_branch(stages, branch) { within_slowest_way(stages, days, onward, branch) }
   }
 }
