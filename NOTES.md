@@ -19,3 +19,21 @@
 6. The map can be read: material moves to the right beneath the flow of orders, no box covers
    another, and no line runs through a box.
 7. A description with a mistake gets a message that says where, and never a misleading map.
+
+## Other rules
+- A stage needs everything that feeds it. If two presses each fill half of one pile, each
+  `feeds` it `1/2`.
+- Work is done in working time, so 24 h of it is three days if a day is 8 h.
+- Suppliers and the customer take no time, and have no timeline step.
+- If branches tie for slowest, the one whose start is listed first wins. If they start at the same
+  shared part, its first `feeds` line wins.
+- A shared part waits by its total demand. It's drawn in full on its slowest way to the customer,
+  and each of its other users gets a dashed card that points there.
+- Names ignore case and extra spaces, have to be unique, and can't have a colon.
+- These are refused: material that loops or doesn't reach the customer, a demand or a quantity of
+  zero, a factory with no process or stock, anything that tells itself, and a section that names the
+  same user or sender twice. To show two rival lists from one office, make each a planner.
+- A figure is shown to two decimals, or to two digits if it's small, with halves rounded up. One that
+  was rounded has "≈", or "about" in the headline, where days and weeks have one decimal. Quantities
+  are never rounded, and a stage's tooltip has its exact demand.
+- The map is never saved over its own description, and a run that fails leaves an old map alone.
