@@ -21,13 +21,23 @@ Options is cli.Cli { file as "FILE", out as "-o --out MAP.svg" }
 type Failure = mistaken(Text) | cannot_start(Text) | write_failed(Text)
 
 fn read_description(options: Options) -> List<u8> {
-  if options.file?.path() is some(input) and options.out?.path() is some(output) {
-    if io.is_same_file(input, output) {
+  if options.file?.path() is some(input) {
+    refuse_to_overwrite(io.stat(input), options)
+    return io.reader(input).read_all()
+  }
+
+  // After `< FILE`, standard input is a file that -o could name too.
+  redirected = io.open_stdin() else return io.read_stdin()
+  refuse_to_overwrite(redirected.stat(), options)
+  redirected.read_all()
+}
+
+fn refuse_to_overwrite(description: io.Stat?, options: Options) {
+  if description is some(input) and options.out?.path() is some(output) {
+    if io.stat(output) is some(existing) and existing.is_same_file(input) {
       fail Failure.cannot_start("the map would overwrite its description")
     }
   }
-
-  io.reader_or_stdin(options.file?.path()).read_all()
 }
 
 fn run(options: Options) {

@@ -37,6 +37,21 @@ expect_text stools.svg 'Shop &amp; &lt;Sons&gt;'
 expect_exit 0 "$PROGRAM" < stools.vsm
 diff stools.svg out
 
+# However the description is reached, the map isn't saved over it.
+cp stools.vsm original.vsm
+ln -s stools.vsm link.vsm
+for map in stools.vsm link.vsm; do
+  expect_exit 2 "$PROGRAM" stools.vsm -o "$map"
+  expect_exit 2 "$PROGRAM" -o "$map" < stools.vsm
+  expect_exit 2 "$PROGRAM" - -o "$map" < stools.vsm
+  expect_text err 'would overwrite its description'
+  diff original.vsm stools.vsm
+done
+
+expect_exit 0 "$PROGRAM" -o stools.svg < stools.vsm
+cat stools.vsm | expect_exit 0 "$PROGRAM"
+diff stools.svg out
+
 echo 'stock Legs' > bad.vsm
 expect_exit 1 "$PROGRAM" bad.vsm
 expect_text err "there's no customer"
