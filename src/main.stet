@@ -20,6 +20,10 @@ Options is cli.Cli { file as "FILE", out as "-o --out MAP.svg" }
 // The ways that a run can fail. Each one holds the message for the user.
 type Failure = mistaken(Text) | cannot_start(Text) | write_failed(Text)
 
+// A description that's refused gets no map, and nothing else is written over an old one.
+claim before io.save_or_print(_, _) { reader.read returned _ }
+claim never uses files except [files.read, io.save_or_print]
+
 fn read_description(options: Options) -> List<u8> {
   if options.file?.path() is some(input) {
     refuse_to_overwrite(io.stat(input), options)

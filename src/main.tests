@@ -64,6 +64,13 @@ test "a mistake is reported with its line, and leaves the old map alone" with sc
   })
 }
 
+test "a crash or a failing disk leaves the old map or the new one" with scenarios {
+  with_tool(() => {
+    scenarios.write_file("map.svg", "old")
+    scenarios.check_all_or_nothing("small.vsm -o map.svg")
+  })
+}
+
 test "trouble with files has its own exit codes" with scenarios {
   with_tool(() => {
     expect run_command("x")
@@ -72,6 +79,7 @@ test "trouble with files has its own exit codes" with scenarios {
       == CommandResult { exit_code: 2, stderr: "vsm: the map would overwrite its description\n" }
     expect read_file("small.vsm") == small
     expect run_command("small.vsm -o nowhere/map.svg").exit_code == 3
+    expect run_command("small.vsm --wrong").exit_code == 2
     expect run_command("--help").stdout.contains("usage")
   })
 }
