@@ -1,36 +1,15 @@
 // These tests read the finished SVG, and use none of the layout's own positions.
+import ./picture { Area, Group, Picture, Spot }
 import ./reader
 import ./samples { Sample }
 
-// A group's tooltip up to any colon, which is a stage's name, and all that the group holds.
-data Group { name: Text, body: Text }
-
-fn groups(picture: Str, class: Str) -> List<Group> {
-  picture.split_text("<g class='{class}'><title>")
-    .list()[1..]
-    .map(rest => Group { name: rest.cut('<').0.cut(':').0, body: rest.cut_text("</g>").0 })
-}
-
-fn number_after(text: Str, prefix: Str) -> Int {
-  rest = text.cut_text(prefix).1 else panic("the SVG has no {prefix}")
-  rest.cut('"').0.to_int() else panic("{prefix} isn't followed by a number")
-}
-
-fn texts(group: Group) -> List<Text> {
-  group.body.lines()
-    .filter_map(line => line.strip_suffix("</text>")?.cut_last('>').1)
-    .map(words => "{words}")
-}
-
-// A card's first text is its heading, and a step's is its label. Both are centered.
-fn middle(group: Group) -> Int { number_after(group.body, "<text x=\"") }
-fn baseline(group: Group) -> Int { number_after(group.body, " y=\"") }
+fn drawn_from(description: Str) -> Picture { picture.read(draw(reader.read(description))) }
 
 const chair: [u8] = embed "../examples/chair.vsm"
 
 test "the chair's timeline follows its legs, and leaves out its cushions" {
-  picture = draw(reader.read(chair.utf8_lossy()))
-  expect groups(picture, "step").map(step => "{step.name} {texts(step)[0]}") == [
+  map = drawn_from(chair.utf8_lossy())
+  expect map.all("step").map(step => "{step.name()} {step.words()[0]}") == [
     "Steel tubes 6 days",
     "Cut and bend 45 s",
     "Legs 4 days",
@@ -39,32 +18,102 @@ test "the chair's timeline follows its legs, and leaves out its cushions" {
     "Assemble 5 min 45 s",
     "Finished chairs 2.5 days",
   ]
-  expect texts(groups(picture, "totals")[0])
+  expect map.all("totals")[0].words()
     == ["Waiting", "15 days", "Working", "10 min", "Lead time", "≈15.02 days"]
 }
 
 test "the legend fits on even the smallest map" {
-  picture = draw(reader.read("customer A\ndemand 1 per day\nstock B\ncount 1\nfeeds A"))
-  key = groups(picture, "legend")[0]
-  expect texts(key).has("Slowest branch") and texts(key).has("Rounded")
-  last = key.body.lines().last() else panic("the legend has lines")
-  expect number_after(last, "<text x=\"") + 60 < number_after(picture, "width=\"")
+  map = drawn_from("customer A\ndemand 1 per day\nstock B\ncount 1\nfeeds A")
+  key = map.all("legend")[0]
+  expect key.words().has("Slowest branch") and key.words().has("Rounded")
+  expect map.page.holds(key.area())
+  expect key.labels[key.labels.size - 1].area.left + 60 < map.page.right
 }
 
+fn bar(step: Group) -> Area {
+  [only] = step.figures else panic("a step has one bar")
+  only.area()
+}
+
+fn level(step: Group) -> Int { (bar(step).top + bar(step).bottom) / 2 }
+
 test "each step is beneath its own card, with no card between them" (drawn: List<Sample>) {
-  picture = draw(reader.read(samples.describe(samples.items(drawn))))
-  stages = groups(picture, "process") + groups(picture, "stock")
-  everything = stages + groups(picture, "company") + groups(picture, "repeat")
-  steps = groups(picture, "step")
-  expect steps.map(middle).is_sorted()
+  map = drawn_from(samples.describe(samples.items(drawn)))
+  cards = map.cards().map(card => card.area())
+  steps = map.all("step")
+  expect not steps.is_empty() and steps.map(step => bar(step).left).is_sorted()
 
   for step in steps {
-    card = stages.first_where(stage => stage.name == step.name) else panic("a step has no card")
-    expect middle(step) == middle(card)
-    expect baseline(card) < baseline(step) < number_after(picture, "height=\"")
-    expect texts(card).has(texts(step)[0])
-    expect not everything.any(
-      other => middle(other) == middle(card) and baseline(other) > baseline(card)
-    )
+    card = map.card(step.name())
+    expect card.class is "process" | "stock"
+    [label] = step.labels else panic("a step has one label")
+    expect card.words().has(label.words)
+    expect bar(step).middle() == label.area.middle() == card.labels[0].area.middle()
+    expect map.page.holds(step.area()) and cards.all(area => area.bottom < step.area().top)
+
+    // The tint that joins the two is as wide as the bar. It holds this card, and touches no other.
+    tint = Area { ..bar(step), top: card.area().top, bottom: level(step) }
+    expect map.loose.figures.any(figure => figure.tag == "rect" and figure.area() == tint)
+    expect tint.holds(card.area()) and cards.count(area => area.overlaps(tint)) == 1
+    expect tint.left <= label.area.left and label.area.right <= tint.right
+
+    // A pile has no border to compare with.
+    if card.class == "process" {
+      expect tint.left == card.area().left and tint.right == card.area().right
+    }
   }
+}
+
+test "the timeline is one line, high for waiting and low for work" (drawn: List<Sample>) {
+  map = drawn_from(samples.describe(samples.items(drawn)))
+  steps = map.all("step")
+  is_wait = steps.map(step => map.card(step.name()).class == "stock")
+  for at in 1..steps.size {
+    from = Spot { x: bar(steps[at - 1]).right, y: level(steps[at - 1]) }
+    to = Spot { x: bar(steps[at]).left, y: level(steps[at]) }
+    expect from.x < to.x
+    expect (from.y < to.y) == (is_wait[at - 1] and not is_wait[at])
+    expect (from.y > to.y) == (is_wait[at] and not is_wait[at - 1])
+    expect map.loose.figures.any(riser => riser.spots[0] == from and riser.spots.last() == to)
+  }
+
+  // The legend's two bars stand for waiting and then for working.
+  colors = map.all("legend")[0].figures.filter(sample => sample.tag == "rect").map(key => key.fill)
+  expect colors[0] != colors[1]
+  expect steps.map(step => step.figures[0].fill)
+    == is_wait.map(waits => colors[if waits { 0 } else { 1 }])
+}
+
+test "everything is on the page, and no card or label covers another" (drawn: List<Sample>) {
+  map = drawn_from(samples.describe(samples.items(drawn)))
+  blocks = map.all("process stock company planner repeat step totals legend share")
+  areas = blocks.map(group => group.area())
+  expect map.page.holds(map.loose.area())
+  for at, area in areas {
+    expect map.page.holds(area) and not areas[..at].any(other => other.overlaps(area))
+  }
+
+  // A quantity may be in the empty corner beside a pile's triangle.
+  inked = blocks.flat_map(group => group.parts())
+  for at, label in map.loose.labels {
+    expect not inked.any(area => area.overlaps(label.area))
+    expect not map.loose.labels[..at].any(other => other.area.overlaps(label.area))
+  }
+
+  for block in blocks {
+    for at, label in block.labels {
+      expect not block.labels[..at].any(other => other.area.overlaps(label.area))
+    }
+  }
+
+  for card in map.all("process company planner repeat") {
+    expect card.figures[0].area() == card.area()
+  }
+}
+
+test "a name that looks like markup is shown as it was written" {
+  name = "</g>&amp;<b x='1'>\""
+  map = drawn_from("title {name}\ncustomer A\ndemand 1 per day\nstock {name}\ncount 1\nfeeds A")
+  expect map.loose.tooltip == name and map.loose.words().has(name)
+  expect map.card(name).words().join(" ").starts_with(name) and map.all("step")[0].name() == name
 }
