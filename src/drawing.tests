@@ -1,9 +1,16 @@
 // These tests read the finished SVG, and use none of the layout's own positions.
+import ./figures
+import ./model { Model }
 import ./picture { Area, Group, Picture, Spot }
 import ./reader
-import ./samples { Sample }
+import ./samples { Sample, Variation }
 
 fn drawn_from(description: Str) -> Picture { picture.read(draw(reader.read(description))) }
+
+fn modeled(drawn: [Sample], variation: Variation) -> (Model, Picture) {
+  items = samples.items(drawn)
+  (Model { items, variation }, drawn_from(samples.describe(items, variation)))
+}
 
 const chair: [u8] = embed "../examples/chair.vsm"
 
@@ -82,6 +89,72 @@ test "the timeline is one line, high for waiting and low for work" (drawn: List<
   expect colors[0] != colors[1]
   expect steps.map(step => step.figures[0].fill)
     == is_wait.map(waits => colors[if waits { 0 } else { 1 }])
+}
+
+test "the steps and totals are the slowest branch's" (drawn: List<Sample>, variation: Variation) {
+  (plain, map) = modeled(drawn, variation)
+  branch = plain.slowest_branch()
+  expect map.all("step").map(step => (step.name(), step.words()[0])) == branch.filter_map(at => {
+    match plain.items[at].kind {
+      some(:process) => (plain.items[at].name, figures.clock_time(plain.seconds_along([at])))
+      some(:stock) => (plain.items[at].name, figures.counted(plain.days(at), "day"))
+      else => none
+    }
+  })
+
+  expect map.all("totals")[0].words() == [
+    "Waiting",
+    figures.counted(plain.days_along(plain.piles(branch)), "day"),
+    "Working",
+    figures.clock_time(plain.seconds_along(branch)),
+    "Lead time",
+    figures.counted(plain.days_along(branch), "day"),
+  ]
+}
+
+// All that an item's card should say. How it's broken into lines is left open.
+fn expected_words(plain: Model, at: Int) -> Text {
+  item = plain.items[at]
+  demand = if item.kind == :planner { "" } else { "{figures.number(plain.demand(at))} a day" }
+  var words = item.name + match item.kind {
+    none => " Buys {demand}"
+    some(:supplier) => " Supplies {demand}"
+    some(:process) => " Work {figures.clock_time(plain.seconds_along([at]))} Demand {demand}"
+    some(:stock) => " {item.amount} in stock ÷ {demand} {figures.counted(plain.days(at), "day")}"
+    some(:planner) => ""
+  }
+
+  if not item.senders.is_empty() { words += " TOLD BY" }
+  for sender in item.senders { words += " {plain.items[sender].name} list" }
+  if item.kind == :process and item.senders.is_empty() { words += " No instructions" }
+  if item.kind == :process and item.senders.size > 1 { words += " Competing instructions" }
+  words
+}
+
+const red = "#c62828"
+
+test "each card has its own figures, senders and flag" (drawn: List<Sample>, variation: Variation) {
+  (plain, map) = modeled(drawn, variation)
+  expect map.all("process stock company planner").size == plain.items.size
+  for at, item in plain.items {
+    card = map.card(item.name)
+    expect card.class
+      == if item.kind is none | some(:supplier) { "company" } else { item.kind?.name }
+    expect card.words().join(" ") == expected_words(plain, at)
+    if item.kind != :planner {
+      expect card.tooltip == "{item.name}: exactly {figures.exact(plain.demand(at))} a day"
+    }
+
+    // A flag's words are on a red band, and no other card has any red.
+    bands = card.figures.filter(figure => figure.fill == red)
+    is_flagged = item.kind == :process and item.senders.size != 1
+    expect bands.size == if is_flagged { 1 } else { 0 }
+    expect card.figures.any(figure => figure.stroke?.color == red) == is_flagged
+    for band in bands {
+      expect card.labels.filter(label => band.area().overlaps(label.area))
+        == card.labels.last_items(1)
+    }
+  }
 }
 
 test "everything is on the page, and no card or label covers another" (drawn: List<Sample>) {

@@ -1,4 +1,5 @@
 // Generated factories, for the tests of several modules.
+import random
 
 pub type Small = Int where 0 <= it <= 11
 
@@ -22,7 +23,7 @@ pub table Quantity | text: Str | top: Int | bottom: Int {
 }
 
 // Item 0 is the customer, who takes 6 a day, and item 1 is a process that feeds it. The samples
-// follow. A process works for `amount` hours of an 8 hour day, and a stock holds `amount` parts.
+// follow. A process works for `amount` hours, and a stock holds `amount` parts.
 pub data Item {
   name: Text,
   kind: SampleKind?,
@@ -69,11 +70,41 @@ pub fn items(samples: [Sample]) -> List<Item> {
   found
 }
 
-pub fn describe(factory: [Item]) -> Text {
-  var text = ""
-  for item in factory {
+pub type DayHours = u8 where 1 <= it <= 24
+pub type WeekDays = u8 where 1 <= it <= 7
+pub type MonthDays = u8 where 1 <= it <= 31
+pub type Period = day | week | month
+
+// What a description has besides its items: a calendar, the period that its demand is given for,
+// and a seed for the order of its sections.
+pub data Variation {
+  day_hours: DayHours = 8,
+  week_days: WeekDays = 5,
+  month_days: MonthDays = 20,
+  period: Period = :day,
+  shuffle: u16? = none,
+}
+
+// The positions of the items, in the order that the description lists them.
+pub fn Variation.listing(self, factory: [Item]) -> List<Int> {
+  var order = List.filled_by(factory.size, at => at)
+  if @shuffle is some(seed) { random.new(seed).shuffle(edit order) }
+  order
+}
+
+pub fn describe(factory: [Item], variation: Variation = Variation {}) -> Text {
+  Variation { day_hours, week_days, month_days, period, .. } = variation
+  ordered = 6 * match period {
+    :day => 1
+    :week => Int(week_days)
+    :month => Int(month_days)
+  }
+
+  var text = "day {day_hours} h\nweek {week_days} days\nmonth {month_days} days\n"
+  for at in variation.listing(factory) {
+    item = factory[at]
     text += "{item.kind?.name else "customer"} {item.name}\n"
-    if item.kind is none { text += "demand 6 per day\n" }
+    if item.kind is none { text += "demand {ordered} per {period.name}\n" }
     if item.kind == :process { text += "work {item.amount} h\n" }
     if item.kind == :stock { text += "count {item.amount}\n" }
     for (user, quantity) in item.feeds { text += "feeds {factory[user].name}: {quantity.text}\n" }

@@ -1,0 +1,62 @@
+// Works out a generated factory's figures straight from NOTES.md, by trying every branch. It shares
+// only the arithmetic of fractions with the program, since ties need exact figures.
+import ./fraction { Fraction, Positive, whole }
+import ./samples { Item, Variation }
+
+pub data Model { items: List<Item>, variation: Variation }
+
+pub fn Model.demand(self, at: Int) -> Positive {
+  if at == 0 { return whole(6) }
+  var total = whole(0)
+  for (user, quantity) in @items[at].feeds {
+    total =
+      total.plus(@demand(user).times(whole(u64(quantity.top))).over(whole(u64(quantity.bottom))))
+  }
+
+  total
+}
+
+pub fn Model.days(self, at: Int) -> Fraction {
+  amount = whole(u64(@items[at].amount))
+  match @items[at].kind {
+    some(:process) => amount.over(whole(@variation.day_hours))
+    some(:stock) => amount.over(@demand(at))
+    else => whole(0)
+  }
+}
+
+pub fn Model.days_along(self, branch: [Int]) -> Fraction {
+  var total = whole(0)
+  for at in branch { total = total.plus(@days(at)) }
+  total
+}
+
+// Counts only the work.
+pub fn Model.seconds_along(self, branch: [Int]) -> Fraction {
+  whole(u64(branch.filter(at => @items[at].kind == :process).sum(at => @items[at].amount * 3600)))
+}
+
+pub fn Model.piles(self, branch: [Int]) -> List<Int> {
+  branch.filter(at => @items[at].kind == :stock)
+}
+
+// Every way from an item to the customer, in the order of the `feeds` lines. A planner has none.
+fn Model.ways_from(self, at: Int) -> List<List<Int>> {
+  if at == 0 { return [[0]] }
+  @items[at].feeds.flat_map(((user, _)) => @ways_from(user).map(rest => [at] + rest))
+}
+
+fn Model.first_slowest(self, branches: [List<Int>]) -> List<Int> {
+  times = branches.map(branch => @days_along(branch))
+  first = times.find_where(time => times.all(other => other.is_at_most(time)))
+  branches[first else panic("one branch is slowest")]
+}
+
+pub fn Model.slowest_way(self, from: Int) -> List<Int> { @first_slowest(@ways_from(from)) }
+
+// A branch starts at an item that nothing feeds.
+pub fn Model.slowest_branch(self) -> List<Int> {
+  fed = @items.flat_map(item => item.feeds.map(((user, _)) => user))
+  starts = @variation.listing(@items).filter(at => not fed.has(at))
+  @first_slowest(starts.flat_map(at => @ways_from(at)))
+}
