@@ -1,7 +1,7 @@
 // These tests read the finished SVG, and use none of the layout's own positions.
 import ./figures
 import ./model { Model }
-import ./picture { Area, Group, Picture, Spot }
+import ./picture { Area, Arrow, Group, Picture, Spot }
 import ./reader
 import ./samples { Sample, Variation }
 
@@ -155,6 +155,128 @@ test "each card has its own figures, senders and flag" (drawn: List<Sample>, var
         == card.labels.last_items(1)
     }
   }
+}
+
+// The legend's first two arrows stand for the slowest branch and for a parallel one.
+fn is_slowest(arrow: Arrow, map: Picture) -> Bool {
+  arrow.stroke == map.all("legend")[0].arrows()[0].stroke
+}
+
+fn is_material(arrow: Arrow, map: Picture) -> Bool {
+  map.all("legend")[0].arrows()[..2].any(sample => sample.stroke == arrow.stroke)
+}
+
+// What's written just above the start of an arrow.
+fn quantity_at(arrow: Arrow, map: Picture) -> Text {
+  Spot { x, y } = arrow.tail()
+  above = Area { left: x, top: y - 12, right: x + 12, bottom: y }
+  map.loose.labels.filter(label => label.area.overlaps(above)).map(label => label.words).join(" ")
+}
+
+test "each feed has one arrow, with its quantity, and only the slowest branch is bold" (
+  drawn: List<Sample>,
+  variation: Variation,
+) {
+  (plain, map) = modeled(drawn, variation)
+  branch = plain.slowest_branch()
+  var expected = List<(Text, Text, Text, Bool)>()
+  for at, item in plain.items {
+    for (user, quantity) in item.feeds {
+      // A shared part is drawn in full on its slowest way, and its other users get a pointer.
+      next = plain.slowest_way(at)[1]
+      pointer = "{item.name} Shared: see it at {plain.items[next].name}"
+      expected.push(
+        (
+          if user == next { item.name } else { pointer },
+          plain.items[user].name,
+          if quantity is :one { "" } else { "×{quantity.text}" },
+          branch.has(at) and user == next,
+        )
+      )
+    }
+  }
+
+  arrows = map.loose.arrows().filter(arrow => is_material(arrow, map))
+  shown = arrows.map(arrow => {
+    (from, to) = (map.card_at(arrow.tail()), map.card_at(arrow.tip()))
+    source = if from.class == "repeat" { from.words().join(" ") } else { from.name() }
+    (source, to.name(), quantity_at(arrow, map), is_slowest(arrow, map))
+  })
+
+  expect shown.sorted() == expected.sorted()
+  expect map.loose.words().count(words => words.starts_with("×"))
+    == expected.count(feed => feed.2 != "")
+  expect arrows.all(arrow => arrow.spots.map(spot => spot.x).is_sorted())
+  expect arrows.map(arrow => is_slowest(arrow, map)).is_sorted()  // The bold ones are on top.
+  for pointer in map.all("repeat") {
+    expect pointer.figures[0].stroke?.is_dashed == true
+    expect arrows.count(arrow => map.card_at(arrow.tail()) == pointer) == 1
+  }
+}
+
+test "each instruction has one arrow, from its sender and in its color" (
+  drawn: List<Sample>,
+  variation: Variation,
+) {
+  (plain, map) = modeled(drawn, variation)
+  orders = map.loose.arrows().filter(arrow => not is_material(arrow, map))
+  ends = orders.map(arrow => (map.card_at(arrow.tail()), map.card_at(arrow.tip())))
+  expect ends.map(((from, to)) => (from.name(), to.name())).sorted()
+    == plain.items
+      .flat_map(item => item.senders.map(at => (plain.items[at].name, item.name)))
+      .sorted()
+
+  for at, arrow in orders {
+    (from, to) = ends[at]
+    expect from.class != "repeat" and to.class != "repeat"
+    expect arrow.stroke.is_dashed == (from.class != "planner" and from.name() != "Shop")
+    if from.class == "planner" { expect from.figures[0].stroke?.color == arrow.stroke.color }
+
+    // The receiver's card has a dot for each of its senders, in order.
+    item = plain.items.first_where(listed => listed.name == to.name()) else panic("it's listed")
+    place = item.senders.find_where(sender => plain.items[sender].name == from.name())
+    dots = to.figures.filter(figure => figure.tag == "circle")
+    expect dots.size == item.senders.size
+    expect dots[place else panic("it's a sender")].fill == arrow.stroke.color
+  }
+}
+
+test "no arrow runs through a card or a label" (drawn: List<Sample>, variation: Variation) {
+  (_, map) = modeled(drawn, variation)
+  blocks = map.all("process stock company planner repeat step totals").map(group => group.area())
+  labels = map.loose.labels + map.groups.flat_map(group => group.labels)
+  for arrow in map.loose.arrows() {
+    // It starts and ends at a symbol, which may not fill its card.
+    (from, to) = (map.card_at(arrow.tail()).area(), map.card_at(arrow.tip()).area())
+    segments = arrow.segments()
+    for at, segment in segments {
+      expect segment.left == segment.right or segment.top == segment.bottom
+      expect not labels.any(label => label.area.overlaps(segment))
+      expect blocks.filter(area => area.overlaps(segment)).all(area => {
+        (area == from and at == 0) or (area == to and at >= segments.size - 2)
+      })
+    }
+  }
+}
+
+// The band that has this caption.
+fn band(map: Picture, caption: Str) -> Area {
+  [label] = map.all("sideways")
+      .flat_map(group => group.labels)
+      .filter(text => text.words == caption)
+    else panic("each band has one caption")
+  across = Area { ..label.area, left: 0, right: map.page.right }
+  map.loose.figures.map(figure => figure.area()).last_where(area => area.holds(across))
+    else panic("the page holds it")
+}
+
+test "orders are on top, material is beneath them, and time is last" (drawn: List<Sample>) {
+  map = drawn_from(samples.describe(samples.items(drawn)))
+  (orders, material, time) = (band(map, "ORDERS"), band(map, "MATERIAL"), band(map, "TIME"))
+  expect orders.bottom == material.top and material.bottom == time.top
+  expect map.all("planner").all(group => orders.holds(group.area()))
+  expect map.all("process stock company repeat").all(group => material.holds(group.area()))
+  expect map.all("step totals").all(group => time.holds(group.area()))
 }
 
 test "everything is on the page, and no card or label covers another" (drawn: List<Sample>) {

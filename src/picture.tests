@@ -207,3 +207,35 @@ pub fn Picture.card(self, name: Str) -> Group {
 
   found
 }
+
+// The one card whose symbol a spot is on, give or take a pixel.
+pub fn Picture.card_at(self, spot: Spot) -> Group {
+  near = Area { left: spot.x - 2, top: spot.y - 1, right: spot.x + 2, bottom: spot.y + 1 }
+  [found] = @cards().filter(card => card.figures[0].area().overlaps(near))
+    else panic("there isn't exactly one card at {spot}")
+  found
+}
+
+// The last spot is the tip of its head.
+pub data Arrow { spots: List<Spot>, stroke: Stroke }
+
+// An arrow is a line that's followed by a filled head of the same color.
+pub fn Group.arrows(self) -> List<Arrow> {
+  var found = List<Arrow>()
+  for at in 1..max(@figures.size, 1) {
+    (line, head) = (@figures[at - 1], @figures[at])
+    stroke = line.stroke else continue
+    if head.tag == "path" and head.stroke is none and head.fill == stroke.color {
+      found.push(Arrow { spots: line.spots + [head.spots[0]], stroke })
+    }
+  }
+
+  found
+}
+
+pub fn Arrow.tail(self) -> Spot { @spots[0] }
+pub fn Arrow.tip(self) -> Spot { @spots[@spots.size - 1] }
+
+pub fn Arrow.segments(self) -> List<Area> {
+  List.filled_by(@spots.size - 1, at => around(@spots[at..at + 2]))
+}
