@@ -1,5 +1,6 @@
 // These tests read the finished SVG, and use none of the layout's own positions.
 import ./figures
+import ./fraction { Positive, whole }
 import ./model { Model }
 import ./picture { Area, Arrow, Group, Picture, Spot }
 import ./reader
@@ -44,6 +45,11 @@ fn bar(step: Group) -> Area {
 
 fn level(step: Group) -> Int { (bar(step).top + bar(step).bottom) / 2 }
 
+// The legend's two bars stand for waiting and then for working.
+fn bar_colors(map: Picture) -> List<Text> {
+  map.all("legend")[0].figures.filter(sample => sample.tag == "rect").map(sample => sample.fill)
+}
+
 test "each step is beneath its own card, with no card between them" (drawn: List<Sample>) {
   map = drawn_from(samples.describe(samples.items(drawn)))
   cards = map.cards().map(card => card.area())
@@ -84,8 +90,7 @@ test "the timeline is one line, high for waiting and low for work" (drawn: List<
     expect map.loose.figures.any(riser => riser.spots[0] == from and riser.spots.last() == to)
   }
 
-  // The legend's two bars stand for waiting and then for working.
-  colors = map.all("legend")[0].figures.filter(sample => sample.tag == "rect").map(key => key.fill)
+  colors = bar_colors(map)
   expect colors[0] != colors[1]
   expect steps.map(step => step.figures[0].fill)
     == is_wait.map(waits => colors[if waits { 0 } else { 1 }])
@@ -110,6 +115,45 @@ test "the steps and totals are the slowest branch's" (drawn: List<Sample>, varia
     "Lead time",
     figures.counted(plain.days_along(branch), "day"),
   ]
+}
+
+test "the header sums up the slowest branch" (drawn: List<Sample>, variation: Variation) {
+  (plain, map) = modeled(drawn, variation)
+  branch = plain.slowest_branch()
+  (days, work) = (plain.days_along(branch), plain.seconds_along(branch))
+  (day, week) = (whole(u64(variation.day_hours) * 3600), whole(variation.week_days))
+  delivery = if week.is_at_most(days) {
+    figures.roughly(days.over(week), "week")
+  } else if whole(1).is_at_most(days) {
+    figures.roughly(days, "day")
+  } else {
+    figures.clock_time(days.times(day))
+  }
+
+  share = work.over(Positive.of(days.times(day)) else panic("Pack takes an hour"))
+  var details = "Work is {figures.number(share.times(whole(100)))}% of the lead time. "
+  piles = plain.piles(branch).filter(at => plain.items[at].amount > 0)
+  if piles.first_where(at => piles.all(other => plain.days(other).is_at_most(plain.days(at))))
+      is some(at) {
+    wait = figures.counted(plain.days(at), "day")
+    details += "The longest wait on the slowest branch is {wait}, at {plain.items[at].name}. "
+  }
+
+  details += "A working day is {variation.day_hours} h, "
+  details += "and a week is {Int(variation.week_days).with_noun("day", "days")}."
+  expect map.loose.words()[..3] == [
+    "Value stream map",
+    "{figures.clock_time(work)} of work takes {delivery} to deliver",
+    details,
+  ]
+
+  // The bar's working part is its share of the whole, rounded up to a pixel.
+  [working, waiting] = map.all("share")[0].figures else panic("the bar has two parts")
+  (left, split, right) = (working.area().left, working.area().right, waiting.area().right)
+  exact = share.times(whole(u64(right - left)))
+  expect waiting.area().left == split and [waiting.fill, working.fill] == bar_colors(map)
+  expect exact.is_at_most(whole(u64(split - left)))
+  expect not exact.plus(whole(1)).is_at_most(whole(u64(split - left)))
 }
 
 // All that an item's card should say. How it's broken into lines is left open.

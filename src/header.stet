@@ -1,9 +1,9 @@
 // The top of the map, which says in words what the rest shows.
 import markup
 import ./analysis { Analysis }
-import ./factory { Factory }
+import ./factory { Calendar, Factory }
 import ./figures
-import ./fraction { Fraction, Positive, whole }
+import ./fraction { Fraction, Positive, Ratio, whole }
 import ./layout { left_margin }
 import ./lettering
 import ./svg { Font, muted }
@@ -38,21 +38,74 @@ pub fn summarize(factory: Factory, figured: Analysis) -> Header {
   sentences.push("A working day is {day}, and a week is {week}.")
 
   work = figures.clock_time(figured.work_seconds)
-  headline = "{work} of work takes {delivery_time(figured.lead_time.days, factory)} to deliver"
+  headline = "{work} of work takes {delivery_time(figured.lead_time.days, calendar)} to deliver"
   Header { title: factory.title, headline, details: sentences.join(" "), work_share }
 }
 
-// Uses the largest unit that the time fills.
-fn delivery_time(days: Fraction, factory: Factory) -> Text {
-  week_days = factory.calendar.week_days
-  if week_days.is_at_most(days) { return figures.roughly(days.over(week_days), "week") }
-  if whole(1).is_at_most(days) { return figures.roughly(days, "day") }
-  figures.clock_time(days.times(factory.calendar.day_seconds))
+type Span = weeks(Fraction) | days(Fraction) | seconds(Fraction)
+
+fn delivery_time(days: Fraction, calendar: Calendar) -> Text {
+  match in_largest_unit(days, calendar) {
+    :weeks(count) => figures.roughly(count, "week")
+    :days(count) => figures.roughly(count, "day")
+    :seconds(count) => figures.clock_time(count)
+  }
 }
 
+// Uses the largest unit that the time fills.
+fn in_largest_unit(days: Fraction, calendar: Calendar) -> Span {
+  claim (result is :weeks(_)) == calendar.week_days.exact().is_at_most(days.exact())
+  claim if result is not :weeks(_) {
+    (result is :days(_)) == (days.exact().top >= days.exact().bottom)
+  }
+
+  // Whatever the unit, it's the same length of time by the factory's own calendar.
+  claim match result {
+    :weeks(count) => count.exact().times(calendar.week_days.exact()).equals(days.exact())
+    :days(count) => count == days
+    :seconds(count) => count.exact().equals(days.exact().times(calendar.day_seconds.exact()))
+  }
+
+  if calendar.week_days.is_at_most(days) { return :weeks(days.over(calendar.week_days)) }
+  if whole(1).is_at_most(days) { return :days(days) }
+  :seconds(days.times(calendar.day_seconds))
+}
+
+// Whether a stage is a pile that waits longer than `limit`.
+spec fn waits_longer(factory: Factory, figured: Analysis, at: Size, limit: Ratio) -> Bool {
+  at < min(factory.stages.size, figured.days.size)
+    and factory.stages[at].role is :stock(_)
+    and not figured.days[at].exact().is_at_most(limit)
+}
+
+// Returns the pile on the slowest branch that waits longest, or none if nothing there waits. A tie
+// goes to the pile that a part reaches first.
 fn longest_wait(factory: Factory, figured: Analysis) -> Size? {
+  spec branch = figured.lead_time.branch
+  claim if result is some(longest) {
+    branch.has(longest)
+      and waits_longer(factory, figured, longest, Ratio.zero())
+      and every at in branch {
+        not waits_longer(factory, figured, at, figured.days[longest].exact())
+      }
+  } else {
+    every at in branch { not waits_longer(factory, figured, at, Ratio.zero()) }
+  }
+
   var longest: Size? = none, most = whole(0)
-  for at in figured.lead_time.branch {
+  for index, at in figured.lead_time.branch {
+    invariant every done in 0..index {
+      not waits_longer(factory, figured, branch[done], most.exact())
+    }
+
+    invariant if longest is some(pile) {
+      branch.has(pile)
+        and waits_longer(factory, figured, pile, Ratio.zero())
+        and most == figured.days[pile]
+    } else {
+      most.exact() == Ratio.zero()
+    }
+
     if factory.stages[at].role is :stock(_) and not figured.days[at].is_at_most(most) {
       longest = at
       most = figured.days[at]

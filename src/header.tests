@@ -1,8 +1,9 @@
 import ./reader
 
 // The customer takes one part a day, so the count is in days.
-fn header_for(work: Str, count: Str) -> Header {
+fn header_for(work: Str, count: Str, calendar: Str = "") -> Header {
   factory = reader.read("""
+    {calendar}
     customer Shop
       demand 1 per day
     process Glue
@@ -20,6 +21,14 @@ test "the headline uses the largest unit that the lead time fills" {
   expect header_for("8 h", "4").headline == "8 h of work takes 1 week to deliver"
   expect header_for("4 h", "2").headline == "4 h of work takes 2.5 days to deliver"
   expect header_for("10 min", "1/4").headline == "10 min of work takes 2 h 10 min to deliver"
+}
+
+test "the headline's weeks and days are the factory's own" {
+  expect header_for("0 s", "12", "week 6 days").headline.ends_with("takes 2 weeks to deliver")
+  expect header_for("0 s", "5", "week 6 days").headline.ends_with("takes 5 days to deliver")
+  expect header_for("0 s", "4.5", "week 4.5 days").headline.ends_with("takes 1 week to deliver")
+  expect header_for("0 s", "1/2", "day 10 h").headline.ends_with("takes 5 h to deliver")
+  expect header_for("10 h", "0", "day 10 h").headline.ends_with("takes 1 day to deliver")
 }
 
 test "the details name the longest wait" {
