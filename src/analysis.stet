@@ -1,8 +1,10 @@
 // Works out every figure that a map shows.
 import ./demand
-import ./factory { Calendar, Factory, Role }
-import ./fraction { Fraction, Positive, whole }
+import ./factory { Calendar, Factory, Role, Stage }
+import ./fraction { Fraction, Positive, Ratio, whole }
 import ./lead_time { LeadTime }
+
+part proofs/analysis
 
 // `demands` and `days` have an item for each of the factory's stages. The two totals are along the
 // slowest branch.
@@ -23,6 +25,18 @@ pub fn analyze(factory: Factory) -> Analysis {
 
   claim lead_time.is_slowest(factory.stages, result.days, result.lead_time)
 
+  spec branch = result.lead_time.branch
+  claim result.work_seconds.exact().equals(work_along(branch, factory.stages))
+  claim result.waiting_days.exact().equals(waiting_along(branch, factory.stages, result.days))
+
+  // None of the lead time is left out of the two totals, and none is in both.
+  claim add_up_to(
+    result.waiting_days.exact(),
+    result.work_seconds.exact(),
+    result.lead_time.days.exact(),
+    factory.calendar.day_seconds.exact(),
+  )
+
   stages = factory.stages
   demands = demand.daily(stages)
   var days = List<Fraction>()
@@ -36,16 +50,77 @@ pub fn analyze(factory: Factory) -> Analysis {
   }
 
   slowest = lead_time.find(stages, days)
-  var work_seconds = whole(0), waiting_days = whole(0)
-  for at in slowest.branch {
+  (work_seconds, waiting_days) = totals(slowest.branch, stages, days)
+  proof totals_fill_branch(slowest.branch, stages, demands, days, factory.calendar)
+  proof equals_add_up(
+    waiting_along(slowest.branch, stages, days),
+    work_along(slowest.branch, stages),
+    lead_time.days_along(slowest.branch, days),
+    factory.calendar.day_seconds.exact(),
+    waiting_days.exact(),
+    work_seconds.exact(),
+    slowest.days.exact(),
+  )
+
+  Analysis { demands, days, lead_time: slowest, work_seconds, waiting_days }
+}
+
+// The seconds of work in a branch's processes.
+pub spec fn work_along(branch: [Size], stages: [Stage]) -> Ratio {
+  first = branch.first() else return Ratio.zero()
+  rest = work_along(branch[1..], stages)
+  if stages.get(first)?.role is some(:process(seconds)) { rest.plus(seconds.exact()) } else { rest }
+}
+
+// The days of waiting in a branch's piles.
+pub spec fn waiting_along(branch: [Size], stages: [Stage], days: [Fraction]) -> Ratio {
+  first = branch.first() else return Ratio.zero()
+  rest = waiting_along(branch[1..], stages, days)
+  here = days.get(first) else return rest
+  if stages.get(first)?.role is some(:stock(_)) { rest.plus(here.exact()) } else { rest }
+}
+
+// Compares them in seconds.
+pub spec fn add_up_to(waiting_days: Ratio, work_seconds: Ratio, days: Ratio, day: Ratio) -> Bool {
+  waiting_days.times(day).plus(work_seconds).equals(days.times(day))
+}
+
+// Returns a branch's seconds of work, and its days of waiting.
+fn totals(branch: [Size], stages: [Stage], days: [Fraction]) -> (Fraction, Fraction) {
+  claim result.0.exact().equals(work_along(branch, stages))
+  claim result.1.exact().equals(waiting_along(branch, stages, days))
+
+  var work = whole(0), waiting = whole(0)
+  for index, at in reverse branch {
+    invariant work.exact().equals(work_along(branch[index..], stages))
+    invariant waiting.exact().equals(waiting_along(branch[index..], stages, days))
+
+    spec rest = branch[index + 1..]
     match stages[at].role {
-      :process(seconds) => work_seconds = work_seconds.plus(seconds)
-      :stock(_) => waiting_days = waiting_days.plus(days[at])
+      :process(seconds) => {
+        proof fraction.sum_of_equals(
+          work.exact(),
+          seconds.exact(),
+          work_along(rest, stages),
+          seconds.exact(),
+        )
+        work = work.plus(seconds)
+      }
+      :stock(_) => {
+        here = days[at]
+        proof fraction.sum_of_equals(
+          waiting.exact(),
+          here.exact(),
+          waiting_along(rest, stages, days),
+          here.exact(),
+        )
+        waiting = waiting.plus(here)
+      }
       :supplier | :customer(_) => {}
     }
   }
 
-  Analysis { demands, days, lead_time: slowest, work_seconds, waiting_days }
+  (work, waiting)
 }
 
 // A pile waits just long enough for the demand to use it up, and work fills its share of a day.

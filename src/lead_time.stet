@@ -31,10 +31,12 @@ pub data LeadTime {
   onward: List<Onward>,  // one for each stage
 }
 
-// The lead time is the time along one branch, so parallel branches are never added together. And
-// the customer is never promised a part sooner than some other branch can deliver it.
+// The lead time is the time along one whole branch, from a stage that nothing feeds, so parallel
+// branches are never added together. And the customer is never promised a part sooner than some
+// other branch can deliver it.
 pub spec fn is_slowest(stages: [Stage], days: [Fraction], found: LeadTime) -> Bool {
   is_branch(stages, found.branch)
+    and (every stage in stages { not feeds_into(stage, found.branch[0]) })
     and found.days.exact().equals(days_along(found.branch, days))
     and every other: [Size] {
       if is_branch(stages, other) { days_along(other, days).is_at_most(found.days.exact()) }
@@ -50,6 +52,7 @@ pub fn find(stages: Stages, days: [Fraction]) -> LeadTime {
   branch = follow(onward, start)
   proof branch_takes_its_days(stages, days, onward, branch)
   proof none_is_slower(stages, days, onward, onward[start].days.exact())
+  proof nothing_feeds(stages, days, onward, start)
   LeadTime { days: onward[start].days, branch, onward }
 }
 
@@ -94,6 +97,7 @@ fn slowest_user(feeds: [Feed], onward: [Onward]) -> Size {
 fn slowest_start(onward: [Onward]) -> Size {
   proved require onward.size > 0
   claim every at in 0..onward.size { is_no_slower(onward, at, result) }
+  claim every at in result + 1..onward.size { not is_no_slower(onward, result, at) }
 
   var slowest: Size = 0
   for at, way in onward {

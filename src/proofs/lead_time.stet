@@ -85,3 +85,20 @@ proof fn none_is_slower(stages: Stages, days: [Fraction], onward: [Onward], most
     if is_branch(stages, branch) { within_slowest_way(stages, days, onward, branch) }
   }
 }
+
+// A stage that fed the start would come later, and take at least as long.
+proof fn nothing_feeds(stages: Stages, days: [Fraction], onward: [Onward], start: Size) {
+  require are_slowest_ways(stages, days, onward), start < onward.size
+  require every at in start + 1..onward.size { not is_no_slower(onward, start, at) }
+  claim every at in 0..stages.size { not feeds_into(stages[at], start) } by {
+    prove is_slowest_way(stages, days, onward, at)
+    if feeds_into(stages[at], start) and onward[at].next is some(next) {
+      here = days[at].exact()
+      rest = onward[next].days.exact()
+      prove rest.is_at_most(here.plus(rest))
+      fraction.order_is_transitive(rest, here.plus(rest), onward[at].days.exact())
+      fraction.order_is_transitive(onward[start].days.exact(), rest, onward[at].days.exact())
+      prove is_no_slower(onward, start, at)
+    }
+  }
+}
