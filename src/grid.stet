@@ -5,6 +5,8 @@ import ./factory { Factory, Party }
 import ./fraction { Fraction }
 import ./lead_time { LeadTime }
 
+part proofs/grid
+
 // A stage that feeds several others is drawn in full on its slowest way to the customer. Each of
 // its other users gets a repeat, which only names it, so that no line has to cross the map.
 pub type Content = stage(Size) | planner(Size) | repeat(Size)
@@ -24,17 +26,32 @@ pub fn Grid.cell_of(self, party: Party) -> Size {
   }
 }
 
+pub spec fn has_one_cell_per_place(cells: [Cell]) -> Bool {
+  every at in 0..cells.size {
+    every other in 0..at {
+      cells[at].column != cells[other].column or cells[at].row != cells[other].row
+    }
+  }
+}
+
 pub fn arrange(factory: Factory, slowest: LeadTime) -> Grid {
   claim every at in 0..factory.stages.size {
     at < result.cells.size and result.cells[at].content == :stage(at)
   }
+
+  claim has_one_cell_per_place(result.cells)
+  claim every cell in result.cells { (cell.row == 0) == (cell.content is :planner(_)) }
 
   stage_count = factory.stages.size
   var contents = List.filled_by(stage_count, at => Content.stage(at))
     + List.filled_by(factory.planners.size, at => Content.planner(at))
   var flows = List<Flow>()
   for at, stage in factory.stages {
+    invariant are_in_order(contents, stage_count, factory.planners.size)
+
     for feed in stage.feeds {
+      invariant are_in_order(contents, stage_count, factory.planners.size)
+
       is_repeat = slowest.onward[at].next != feed.user
       from = if is_repeat { contents.size } else { at }
       if is_repeat { contents.push(:repeat(at)) }
@@ -86,15 +103,23 @@ data Spot { depth: Size, level: Size }
 // Lays each branch on the lowest level that's clear of all that's already in its columns. Side
 // branches are taken from left to right, so each one finds a clear way down to where it merges.
 fn stack_branches(inputs: [List<Size>]) -> Map<Int, Spot> {
+  claim are_distinct(result)
+
   var spots = Map<Int, Spot>(), skyline = List<Size>()
   var waiting: List<(Size, Size)> = [(0, 0)]  // each branch's last cell, and that cell's depth
   while waiting.pop() is some((last, depth)) {
+    invariant are_distinct(spots) and are_under(spots, skyline)
+
     var branch: List<Size> = [last]
     while inputs[branch[branch.size - 1]].first() is some(input) { branch.push(input) }
 
     skyline.grow_to(depth + branch.size, 0)
     level = skyline[depth..depth + branch.size].max() else panic("a branch has a cell")
     for offset, cell in branch {
+      invariant are_distinct(spots) and are_under(spots, skyline)
+      invariant skyline.size >= depth + branch.size
+      invariant every ahead in depth + offset..depth + branch.size { skyline[ahead] <= level }
+
       spots[cell] = Spot { depth: depth + offset, level }
       skyline[depth + offset] = level + 1
       for side in reverse 1..max(inputs[cell].size, 1) {
@@ -122,9 +147,23 @@ fn wanted_columns(factory: Factory, spots: Map<Int, Spot>, columns: Size) -> Lis
 
 // Gives each planner a column of its own, as near as there's room to the one that it wants.
 fn spread(wanted: [Int], columns: Size) -> List<Size> {
+  proved require wanted.size <= columns
+  claim result.size == wanted.size
+  claim every at in 0..result.size {
+    every other in 0..at { result[at] != result[other] }
+  }
+
   order = List.filled_by(wanted.size, at => at).sorted_by(at => -wanted[at])
   var given = List<Size>.filled(wanted.size, 0), taken: Int = columns
   for rank, at in order {
+    invariant given.size == wanted.size and taken >= order.size - rank
+    invariant every done in 0..rank { given[order[done]] >= taken }
+    invariant every one in 0..rank {
+      every other in 0..rank {
+        order[one] == order[other] or given[order[one]] != given[order[other]]
+      }
+    }
+
     still_to_place = order.size - 1 - rank
     taken = max(min(wanted[at], taken - 1), still_to_place)
     given[at] = taken

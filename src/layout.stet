@@ -61,8 +61,24 @@ fn Bands.gap_end(self, gap: Size) -> Int {
 }
 
 fn line_up(origin: Int, sizes: [Int], gaps: [Int]) -> Bands {
+  proved require every size in sizes { size >= 0 }, every gap in gaps { gap > 0 }
+  claim result.starts.size == result.ends.size == sizes.size
+  claim every at, size in sizes { result.ends[at] == result.starts[at] + size }
+  claim every at in 0..sizes.size {
+    every earlier in 0..at { result.ends[earlier] < result.starts[at] }
+  }
+
   var bands = Bands { starts: [], ends: [], limit: origin + gaps[0] }
   for at, size in sizes {
+    invariant bands.starts.size == bands.ends.size == at
+    invariant every done in 0..at {
+      bands.ends[done] == bands.starts[done] + sizes[done] and bands.ends[done] < bands.limit
+    }
+
+    invariant every done in 0..at {
+      every earlier in 0..done { bands.ends[earlier] < bands.starts[done] }
+    }
+
     bands.starts.push(bands.limit)
     bands.ends.push(bands.limit + size)
     bands.limit += size + gaps[at + 1]
@@ -71,9 +87,29 @@ fn line_up(origin: Int, sizes: [Int], gaps: [Int]) -> Bands {
   bands
 }
 
+pub spec fn are_apart(one: Box, other: Box) -> Bool {
+  one.right < other.left
+    or other.right < one.left
+    or one.bottom < other.top
+    or other.bottom < one.top
+}
+
 pub fn lay_out(factory: Factory, analysis: Analysis) -> Layout {
   claim every at in 0..factory.stages.size {
     at < result.boxes.size and result.boxes[at].content == :stage(at)
+  }
+
+  // No box touches another, and the planners are above all that handles material.
+  claim every at, box in result.boxes {
+    every other in 0..at { are_apart(box, result.boxes[other]) }
+  }
+
+  claim every box in result.boxes {
+    if box.content is :planner(_) {
+      box.bottom < result.material_top
+    } else {
+      box.top >= result.material_top
+    }
   }
 
   places = grid.arrange(factory, analysis.lead_time)
@@ -82,6 +118,14 @@ pub fn lay_out(factory: Factory, analysis: Analysis) -> Layout {
 
   var widths = List.filled(places.columns, 0), heights = List.filled(places.rows, 0)
   for at, cell in places.cells {
+    invariant widths.size == places.columns and heights.size == places.rows
+    invariant every size in widths { size >= 0 }
+    invariant every size in heights { size >= 0 }
+    invariant every done in 0..at {
+      places.cells[done].row < heights.size
+        and faces[done].height() <= heights[places.cells[done].row]
+    }
+
     shift = if cell.content is :planner(_) { planner_port_shift } else { 0 }
     ports_width = (ways.port_counts[at] + 1) * port_spacing + 2 * shift
     widths[cell.column] = max(widths[cell.column], max(faces[at].width(), ports_width))
@@ -119,6 +163,8 @@ fn quantity_label(flow: Flow) -> Text {
 
 // How much of each gutter its quantities take.
 fn quantity_room(places: Grid) -> List<Int> {
+  claim every room in result { room >= 0 }
+
   var room = List.filled(places.columns + 1, 0)
   for flow in places.flows {
     edit widest = room[places.cells[flow.to].column]

@@ -13,7 +13,7 @@ pub data Route { sender: Party, from: End, to: End, gutter: Size? }
 
 // The tracks in all the channels, or in all the gutters.
 pub data Tracks {
-  counts: List<Int>,                // for each gap
+  counts: List<Size>,               // for each gap
   by_sender: Map<(Int, Int), Int>,  // by the gap and the sender's cell
 }
 
