@@ -41,6 +41,10 @@ pub fn arrange(factory: Factory, slowest: LeadTime) -> Grid {
 
   claim has_one_cell_per_place(result.cells)
   claim every cell in result.cells { (cell.row == 0) == (cell.content is :planner(_)) }
+  claim every flow in result.flows {
+    flow.to < flow.from < result.cells.size
+      and result.cells[flow.from].column + 1 == result.cells[flow.to].column
+  }
 
   stage_count = factory.stages.size
   var contents = List.filled_by(stage_count, at => Content.stage(at))
@@ -48,9 +52,11 @@ pub fn arrange(factory: Factory, slowest: LeadTime) -> Grid {
   var flows = List<Flow>()
   for at, stage in factory.stages {
     invariant are_in_order(contents, stage_count, factory.planners.size)
+    invariant is_tree(flows) and leave_by_slowest_ways(flows, contents, slowest)
 
     for feed in stage.feeds {
       invariant are_in_order(contents, stage_count, factory.planners.size)
+      invariant is_tree(flows) and leave_by_slowest_ways(flows, contents, slowest)
 
       is_repeat = slowest.onward[at].next != feed.user
       from = if is_repeat { contents.size } else { at }
@@ -59,7 +65,8 @@ pub fn arrange(factory: Factory, slowest: LeadTime) -> Grid {
     }
   }
 
-  spots = stack_branches(inputs_by_cell(factory, slowest, contents, flows))
+  proof each_flow_is_one_step(flows)
+  spots = stack_branches(inputs_by_cell(factory, slowest, contents, flows), proof_only(flows))
   columns = max(spots.values().map(spot => spot.depth + 1).max() else 0, factory.planners.size)
   rows = (spots.values().map(spot => spot.level).max() else 0) + 2
   planner_columns = spread(wanted_columns(factory, spots, columns), columns)
@@ -83,9 +90,17 @@ fn inputs_by_cell(
   contents: [Content],
   flows: [Flow],
 ) -> List<List<Size>> {
+  proved require every flow in flows { is_one_step(flows, flow.from, flow.to) }
+  claim are_one_step_back(result, flows)
+
   on_branch = Set.of(slowest.branch)
   var inputs = List.filled(contents.size, List<Size>())
-  for flow in flows { inputs[flow.to].push(flow.from) }
+  for flow in flows {
+    invariant are_one_step_back(inputs, flows)
+
+    inputs[flow.to].push(flow.from)
+  }
+
   for edit feeders in inputs {
     feeders.sort_by(cell => match contents[cell] {
       :stage(at) => (if on_branch.has(at) { 0 } else { 1 }, factory.stages[at].line)
@@ -102,27 +117,36 @@ data Spot { depth: Size, level: Size }
 
 // Lays each branch on the lowest level that's clear of all that's already in its columns. Side
 // branches are taken from left to right, so each one finds a clear way down to where it merges.
-fn stack_branches(inputs: [List<Size>]) -> Map<Int, Spot> {
-  claim are_distinct(result)
+fn stack_branches(inputs: [List<Size>], flows: ProofOnly<List<Flow>>) -> Map<Int, Spot> {
+  proved require are_one_step_back(inputs, flows)
+  claim are_distinct(result) and have_their_depths(result, flows)
 
   var spots = Map<Int, Spot>(), skyline = List<Size>()
   var waiting: List<(Size, Size)> = [(0, 0)]  // each branch's last cell, and that cell's depth
   while waiting.pop() is some((last, depth)) {
     invariant are_distinct(spots) and are_under(spots, skyline)
+    invariant have_their_depths(spots, flows) and wait_at_their_depths(waiting, flows)
 
     var branch: List<Size> = [last]
-    while inputs[branch[branch.size - 1]].first() is some(input) { branch.push(input) }
+    while inputs[branch[branch.size - 1]].first() is some(input) {
+      invariant branch.size > 0 and every at, cell in branch { depth_of(flows, cell) == depth + at }
+
+      branch.push(input)
+    }
 
     skyline.grow_to(depth + branch.size, 0)
     level = skyline[depth..depth + branch.size].max() else panic("a branch has a cell")
     for offset, cell in branch {
       invariant are_distinct(spots) and are_under(spots, skyline)
+      invariant have_their_depths(spots, flows) and wait_at_their_depths(waiting, flows)
       invariant skyline.size >= depth + branch.size
       invariant every ahead in depth + offset..depth + branch.size { skyline[ahead] <= level }
 
       spots[cell] = Spot { depth: depth + offset, level }
       skyline[depth + offset] = level + 1
       for side in reverse 1..max(inputs[cell].size, 1) {
+        invariant wait_at_their_depths(waiting, flows)
+
         waiting.push((inputs[cell][side], depth + offset + 1))
       }
     }

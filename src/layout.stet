@@ -61,22 +61,23 @@ fn Bands.gap_end(self, gap: Size) -> Int {
 }
 
 fn line_up(origin: Int, sizes: [Int], gaps: [Int]) -> Bands {
-  proved require every size in sizes { size >= 0 }, every gap in gaps { gap > 0 }
+  proved require every size in sizes { size >= 0 }, every gap in gaps { gap > merge_distance }
   claim result.starts.size == result.ends.size == sizes.size
   claim every at, size in sizes { result.ends[at] == result.starts[at] + size }
   claim every at in 0..sizes.size {
-    every earlier in 0..at { result.ends[earlier] < result.starts[at] }
+    every earlier in 0..at { result.ends[earlier] + merge_distance < result.starts[at] }
   }
 
   var bands = Bands { starts: [], ends: [], limit: origin + gaps[0] }
   for at, size in sizes {
     invariant bands.starts.size == bands.ends.size == at
     invariant every done in 0..at {
-      bands.ends[done] == bands.starts[done] + sizes[done] and bands.ends[done] < bands.limit
+      bands.ends[done] == bands.starts[done] + sizes[done]
+        and bands.ends[done] + merge_distance < bands.limit
     }
 
     invariant every done in 0..at {
-      every earlier in 0..done { bands.ends[earlier] < bands.starts[done] }
+      every earlier in 0..done { bands.ends[earlier] + merge_distance < bands.starts[done] }
     }
 
     bands.starts.push(bands.limit)
@@ -92,6 +93,17 @@ pub spec fn are_apart(one: Box, other: Box) -> Bool {
     or other.right < one.left
     or one.bottom < other.top
     or other.bottom < one.top
+}
+
+// The line goes right from one of its boxes to the other, across a gap that has no box in it.
+pub spec fn crosses_an_empty_gap(line: MaterialLine, boxes: [Box]) -> Bool {
+  from = boxes.get(line.flow.from) else return false
+  to = boxes.get(line.flow.to) else return false
+  from.right < to.left
+    and line.points.first()?.x == from.right
+    and line.points.last()?.x == to.left
+    and (every at in 1..line.points.size { line.points[at - 1].x <= line.points[at].x })
+    and every box in boxes { box.right <= from.right or to.left <= box.left }
 }
 
 pub fn lay_out(factory: Factory, analysis: Analysis) -> Layout {
@@ -111,6 +123,8 @@ pub fn lay_out(factory: Factory, analysis: Analysis) -> Layout {
       box.top >= result.material_top
     }
   }
+
+  claim every line in result.material { crosses_an_empty_gap(line, result.boxes) }
 
   places = grid.arrange(factory, analysis.lead_time)
   faces = places.cells.map(cell => cards.card_for(cell.content, factory, analysis))
