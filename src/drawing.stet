@@ -16,6 +16,13 @@ const right_margin = 28
 const band_margin = 12
 
 pub fn draw(factory: Factory) -> Text {
+  // The timeline's proof carries on to the steps that are drawn.
+  claim before ladder.draw_step(step, _, _) {
+    any layout.lay_out returned laid_out {
+      step.stage < laid_out.boxes.size and timeline.is_beneath(step, laid_out.boxes[step.stage])
+    }
+  }
+
   figured = analysis.analyze(factory)
   map = layout.lay_out(factory, figured)
   steps = timeline.steps(figured.lead_time.branch, factory.stages, map.boxes)

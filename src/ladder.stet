@@ -39,6 +39,11 @@ pub fn draw(steps: [Step], factory: Factory, figured: Analysis) -> Html {
 
 // The label is one that the card above has too, so it fits the card's width.
 fn draw_step(step: Step, factory: Factory, figured: Analysis) -> Html {
+  claim svg.rectangle called
+  claim before svg.rectangle(left, top, right, bottom, _) {
+    left == step.left and right == step.right and top + bottom == 2 * step.y
+  }
+
   stage = factory.stages[step.stage]
   middle = (step.left + step.right) / 2
   (label, baseline, line_color, text_color) = if stage.role is :process(seconds) {
