@@ -12,20 +12,45 @@ fn divide(number: Nat, divisor: Nat) -> big.NatDivision {
   number.div_rem(divisor) else panic("a fraction's bottom isn't zero")
 }
 
-fn scaled(number: Fraction, places: Size) -> big.NatDivision {
-  divide(number.top.mul(Nat.from_u64(10).pow(places)), number.bottom)
+fn power_of_ten(places: Size) -> Nat {
+  claim result.value() == big.power(10, places)
+
+  Nat.from_u64(10).pow(places)
 }
 
-// Rounds halves up, and leaves off trailing zeros.
-fn round(number: Fraction, places: Size) -> Rounded {
+fn scaled(number: Fraction, places: Size) -> big.NatDivision {
+  claim result.remainder.value() < number.exact().bottom
+  claim result.quotient.value() * number.exact().bottom + result.remainder.value()
+    == number.exact().top * power_of_ten(places).value()
+
+  divide(number.top.mul(power_of_ten(places)), number.bottom)
+}
+
+// A whole number of tenths, of hundredths or the like.
+data Units { count: Nat, is_exact: Bool }
+
+// Rounds halves up.
+fn nearest(number: Fraction, places: Size) -> Units {
+  spec bottom = number.exact().bottom
+  spec excess = result.count.value() * bottom - number.exact().top * power_of_ten(places).value()
+  claim -bottom < 2 * excess <= bottom
+  claim result.is_exact == (excess == 0)
+
   division = scaled(number, places)
   goes_up = division.remainder.shl(1).compare(number.bottom) >= 0
-  units = if goes_up { division.quotient.add(Nat.from_u64(1)) } else { division.quotient }
-  digits = units.decimal().pad_start(places + 1, '0')
+  prove goes_up == (2 * division.remainder.value() >= bottom)
+  count = if goes_up { division.quotient.add(Nat.from_u64(1)) } else { division.quotient }
+  Units { count, is_exact: division.remainder.is_zero() }
+}
+
+// Leaves off trailing zeros.
+fn round(number: Fraction, places: Size) -> Rounded {
+  units = nearest(number, places)
+  digits = units.count.decimal().pad_start(places + 1, '0')
   point = digits.size - places
   Rounded {
     digits: "{digits[..point].with_commas()}.{digits[point..]}".without_trailing_zeros(),
-    is_exact: division.remainder.is_zero(),
+    is_exact: units.is_exact,
   }
 }
 

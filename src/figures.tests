@@ -31,3 +31,35 @@ test "a time is split into hours, minutes and seconds" {
   expect clock_time(of("600")) == "10 min" and clock_time(of("100")) == "1 min 40 s"
   expect clock_time(of("90001")) == "25 h 1 s"
 }
+
+type Bottom = u16 where it > 0
+
+// Writes top/bottom to `places` decimals with a machine's integers, after `mark` if it's rounded.
+fn by_hand(top: Int, bottom: Int, places: Int, mark: Str) -> Text {
+  scale = 10.pow(places)
+  units = (2 * top * scale + bottom) / (2 * bottom)
+  var decimals = ".{(units % scale).zero_pad(places)}"
+  while decimals.ends_with("0") or decimals == "." { _ = decimals.pop() }
+  "{if top * scale % bottom == 0 { "" } else { mark }}{(units / scale).with_commas()}{decimals}"
+}
+
+test "figures are written as they would be by hand" (top: u32, bottom: Bottom) {
+  value = whole(top).over(whole(bottom))
+  var places = 2
+  while top > 0 and Int(top) * 10.pow(places) < 10 * Int(bottom) { places += 1 }
+  expect number(value) == by_hand(top, bottom, places, "≈")
+  expect roughly(value, "day").cut_last(' ').0 == by_hand(top, bottom, 1, "about ")
+  expect fraction.parse(exact(value).replace(",", "")) == value
+}
+
+test "a time's parts add up to it" (seconds: u32) {
+  parts = [(seconds / 3600, "h"), (seconds / 60 % 60, "min"), (seconds % 60, "s")]
+  shown = parts.filter(((count, unit)) => count > 0 or (seconds == 0 and unit == "s"))
+  expect clock_time(whole(seconds))
+    == shown.map(((count, unit)) => "{Int(count).with_commas()} {unit}").join(" ")
+}
+
+test "a time keeps its fraction of a second" {
+  expect clock_time(of("3660.25")) == "1 h 1 min 0.25 s"
+    and clock_time(of("181/3")) == "1 min ≈0.33 s"
+}
