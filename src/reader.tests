@@ -1,3 +1,5 @@
+import ./samples { Sample, Variation }
+
 const shop = "customer Shop\ndemand 10 per day\n"
 
 fn mistake_in(description: Str) -> Text {
@@ -68,4 +70,59 @@ test "nothing is said twice" {
   expect mistake_in("{weld}feeds Shop: 2") == "6: \"Shop\" was already named on line 5"
   expect mistake_in("{weld}told by Shop\ntold by Shop") == "7: \"Shop\" was already named on line 6"
   expect mistake_in("{weld}told by A") == "6: a process can't be told by itself"
+}
+
+test "a demand or a count that isn't a number is refused, and so is no demand" {
+  expect mistake_in("customer B\ndemand 0 per day\nstock A\ncount 1\nfeeds B")
+    == "2: demand has to be more than 0, or stock would wait forever"
+  expect mistake_in("{shop}stock A\ncount 4,500\nfeeds Shop")
+    == "4: expected a number such as 4600, 1.5 or 1/3, and found \"4,500\""
+}
+
+test "a word that the program uses for itself opens no section" {
+  expect mistake_in("{shop}preamble A").starts_with("3: a line can't start with \"preamble\"")
+}
+
+type Slip = misspelled_keyword | extra_words | no_value | said_twice
+
+test "a slip on any line is refused, with that line's number" (
+  drawn: List<Sample>,
+  variation: Variation,
+  position: u16,
+) {
+  var lines = samples.describe(samples.items(drawn), variation).lines().map(line => "{line}")
+  at = Int(position) % lines.size
+  line = lines[at]
+  slip = each(Slip.all)
+  lines[at] = match slip {
+    :misspelled_keyword => "x{line}"
+    :extra_words => "{line.cut(':').0} and: more"
+    :no_value => line.cut(' ').0
+    :said_twice => "{line}\n{line}"
+  }
+
+  // Blank lines and comments count too.
+  number = at + if slip is :said_twice { 4 } else { 3 }
+  expect mistake_in("# A comment\n\n{lines.join("\n")}").starts_with("{number}: ")
+}
+
+test "a loop of material is refused, however long it is" (
+  drawn: List<Sample>,
+  variation: Variation,
+  position: u16,
+) {
+  var items = samples.items(drawn)
+  inside =
+    List.filled_by(items.size, at => at).filter(at => items[at].kind is some(:process | :stock))
+  first = inside[Int(position) % inside.size]
+  var last = first
+  while items[last].feeds[0].0 != 0 { last = items[last].feeds[0].0 }
+  items[last].feeds.push((first, :one))
+
+  description = samples.describe(items, variation)
+  [number, heading, reason] =
+    mistake_in(description).split_text(": ").list() else panic("a loop's message has three parts")
+  expect heading.ends_with("feeds itself") and reason.contains(items[last].name)
+  line = description.lines()[(number.to_int() else panic("it has a line")) - 1]
+  expect heading.replace("\"", "").starts_with(line)
 }
