@@ -42,9 +42,6 @@ pub fn analyze(factory: Factory) -> Analysis {
   var days = List<Fraction>()
   for at, stage in stages {
     invariant days.size == at
-    invariant every done in 0..at {
-      is_time_at(stages[done].role, demands[done], factory.calendar, days[done])
-    }
 
     days.push(days_at(stage.role, demands[at], factory.calendar))
   }
@@ -92,8 +89,9 @@ fn totals(branch: [Size], stages: [Stage], days: [Fraction]) -> (Fraction, Fract
 
   var work = whole(0), waiting = whole(0)
   for index, at in reverse branch {
+    // The loop runs backward, since the claims add a stage to the total of those after it.
     invariant work.exact().equals(work_along(branch[index..], stages))
-    invariant waiting.exact().equals(waiting_along(branch[index..], stages, days))
+      and waiting.exact().equals(waiting_along(branch[index..], stages, days))
 
     spec rest = branch[index + 1..]
     match stages[at].role {

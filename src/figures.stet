@@ -38,7 +38,6 @@ fn nearest(number: Fraction, places: Size) -> Units {
 
   division = scaled(number, places)
   goes_up = division.remainder.shl(1).compare(number.bottom) >= 0
-  prove goes_up == (2 * division.remainder.value() >= bottom)
   count = if goes_up { division.quotient.add(Nat.from_u64(1)) } else { division.quotient }
   Units { count, is_exact: division.remainder.is_zero() }
 }

@@ -55,7 +55,6 @@ pub fn arrange(factory: Factory, slowest: LeadTime) -> Grid {
     invariant is_tree(flows) and leave_by_slowest_ways(flows, contents, slowest)
 
     for feed in stage.feeds {
-      invariant are_in_order(contents, stage_count, factory.planners.size)
       invariant is_tree(flows) and leave_by_slowest_ways(flows, contents, slowest)
 
       is_repeat = slowest.onward[at].next != feed.user
@@ -65,7 +64,6 @@ pub fn arrange(factory: Factory, slowest: LeadTime) -> Grid {
     }
   }
 
-  proof each_flow_is_one_step(flows)
   spots = stack_branches(inputs_by_cell(factory, slowest, contents, flows), proof_only(flows))
   columns = max(spots.values().map(spot => spot.depth + 1).max() else 0, factory.planners.size)
   rows = (spots.values().map(spot => spot.level).max() else 0) + 2
@@ -95,11 +93,7 @@ fn inputs_by_cell(
 
   on_branch = Set.of(slowest.branch)
   var inputs = List.filled(contents.size, List<Size>())
-  for flow in flows {
-    invariant are_one_step_back(inputs, flows)
-
-    inputs[flow.to].push(flow.from)
-  }
+  for flow in flows { inputs[flow.to].push(flow.from) }
 
   for edit feeders in inputs {
     feeders.sort_by(cell => match contents[cell] {

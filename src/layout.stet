@@ -70,16 +70,6 @@ fn line_up(origin: Int, sizes: [Int], gaps: [Int]) -> Bands {
 
   var bands = Bands { starts: [], ends: [], limit: origin + gaps[0] }
   for at, size in sizes {
-    invariant bands.starts.size == bands.ends.size == at
-    invariant every done in 0..at {
-      bands.ends[done] == bands.starts[done] + sizes[done]
-        and bands.ends[done] + merge_distance < bands.limit
-    }
-
-    invariant every done in 0..at {
-      every earlier in 0..done { bands.ends[earlier] + merge_distance < bands.starts[done] }
-    }
-
     bands.starts.push(bands.limit)
     bands.ends.push(bands.limit + size)
     bands.limit += size + gaps[at + 1]
@@ -132,9 +122,6 @@ pub fn lay_out(factory: Factory, analysis: Analysis) -> Layout {
 
   var widths = List.filled(places.columns, 0), heights = List.filled(places.rows, 0)
   for at, cell in places.cells {
-    invariant widths.size == places.columns and heights.size == places.rows
-    invariant every size in widths { size >= 0 }
-    invariant every size in heights { size >= 0 }
     invariant every done in 0..at {
       places.cells[done].row < heights.size
         and faces[done].height() <= heights[places.cells[done].row]

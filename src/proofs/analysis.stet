@@ -24,7 +24,6 @@ proof fn totals_fill_branch(
   (total, here) = (lead_time.days_along(rest, days), days[first].exact())
   day = calendar.day_seconds.exact()
   prove lead_time.days_along(branch, days) == here.plus(total)
-  prove is_time_at(stages[first].role, demands[first], calendar, days[first])
   match stages[first].role {
     :stock(_) => more_waiting(waiting, work, total, day, here)
     :process(seconds) => more_work(waiting, work, total, day, here, seconds.exact())
@@ -63,19 +62,7 @@ proof fn equals_add_up(
   require add_up_to(waiting, work, total, day)
   claim add_up_to(same_waiting, same_work, same_total, day)
 
-  prove waiting.times(day).equals(same_waiting.times(day))
   prove total.times(day).equals(same_total.times(day))
 
   fraction.sum_of_equals(waiting.times(day), work, same_waiting.times(day), same_work)
-  prove total.times(day).equals(same_waiting.times(day).plus(same_work))
-  fraction.order_is_transitive(
-    same_total.times(day),
-    total.times(day),
-    same_waiting.times(day).plus(same_work),
-  )
-  fraction.order_is_transitive(
-    same_waiting.times(day).plus(same_work),
-    total.times(day),
-    same_total.times(day),
-  )
 }

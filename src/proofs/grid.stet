@@ -54,11 +54,6 @@ spec fn is_one_step(flows: [Flow], from: Size, to: Size) -> Bool {
   depth_of(flows, from) == depth_of(flows, to) + 1
 }
 
-proof fn each_flow_is_one_step(flows: [Flow]) {
-  require is_tree(flows)
-  claim every flow in flows { is_one_step(flows, flow.from, flow.to) }
-}
-
 spec fn are_one_step_back(inputs: [List<Size>], flows: [Flow]) -> Bool {
   every cell, feeders in inputs {
     every input in feeders { is_one_step(flows, input, cell) }

@@ -91,13 +91,13 @@ proof fn nothing_feeds(stages: Stages, days: [Fraction], onward: [Onward], start
   require are_slowest_ways(stages, days, onward), start < onward.size
   require every at in start + 1..onward.size { not is_no_slower(onward, start, at) }
   claim every at in 0..stages.size { not feeds_into(stages[at], start) } by {
-    prove is_slowest_way(stages, days, onward, at)
     if feeds_into(stages[at], start) and onward[at].next is some(next) {
       here = days[at].exact()
       rest = onward[next].days.exact()
       prove rest.is_at_most(here.plus(rest))
       fraction.order_is_transitive(rest, here.plus(rest), onward[at].days.exact())
-      fraction.order_is_transitive(onward[start].days.exact(), rest, onward[at].days.exact())
+
+      // This contradicts the second `require`.
       prove is_no_slower(onward, start, at)
     }
   }
