@@ -38,6 +38,36 @@ test "the legend fits on even the smallest map" {
   expect key.labels[key.labels.size - 1].area.left + 60 < map.page.right
 }
 
+test "the legend's samples have the right meanings" {
+  key = drawn_from(chair.utf8_lossy()).all("legend")[0]
+  expect key.words() == [
+    "Slowest branch",
+    "Parallel branch",
+    "Order, in its sender's color",
+    "Shop floor signal",
+    "Waiting",
+    "Working",
+    "×4",
+    "Parts in each",
+    "≈",
+    "Rounded",
+  ]
+  strokes = key.arrows().map(arrow => arrow.stroke)
+  expect strokes[0].width > strokes[1].width
+  expect strokes.map(stroke => stroke.is_dashed) == [false, false, false, true]
+}
+
+test "five planners, the customer and the shop floor each have their own color" {
+  var description = "customer Shop\ndemand 1 per day\nstock Legs\ncount 1\nfeeds Shop\n"
+  for number in 1..=5 { description += "planner P{number}\n" }
+  description += "process Cut\nwork 1 s\nfeeds Legs\n"
+  for sender in "Shop Legs P1 P2 P3 P4 P5".words() { description += "told by {sender}\n" }
+
+  map = drawn_from(description)
+  orders = map.loose.arrows().filter(arrow => not is_material(arrow, map))
+  expect Set.of(orders.map(arrow => arrow.stroke.color)).size == 7
+}
+
 fn bar(step: Group) -> Area {
   [only] = step.figures else panic("a step has one bar")
   only.area()
@@ -194,6 +224,8 @@ test "each card has its own figures, senders and flag" (drawn: List<Sample>, var
     is_flagged = item.kind == :process and item.senders.size != 1
     expect bands.size == if is_flagged { 1 } else { 0 }
     expect card.figures.any(figure => figure.stroke?.color == red) == is_flagged
+    expect card.figures.any(figure => figure.stroke?.is_dashed == true)
+      == (is_flagged and item.senders.is_empty())
     for band in bands {
       expect card.labels.filter(label => band.area().overlaps(label.area))
         == card.labels.last_items(1)
@@ -342,6 +374,11 @@ test "everything is on the page, and no card or label covers another" (drawn: Li
   for block in blocks {
     for at, label in block.labels {
       expect not block.labels[..at].any(other => other.area.overlaps(label.area))
+
+      // White words are only on a dark band, and all others are on a light ground.
+      is_on_band =
+        block.figures.any(under => under.tag == "rect" and under.area().holds(label.area))
+      expect (label.color == "#ffffff") == is_on_band
     }
   }
 

@@ -127,7 +127,8 @@ fn trace_path(commands: Str) -> List<Spot> {
   spots
 }
 
-// The real widths of bold Helvetica and Arial, in thousandths of the font's size.
+// The real widths of bold Helvetica and Arial, in thousandths of the font's size. Some are rounded
+// up.
 const letter_widths: List<(Int, Text)> = [
   (280, " ',./I\\ijl·|"),
   (333, "!()-:;[]`ft"),
@@ -139,7 +140,7 @@ const letter_widths: List<(Int, Text)> = [
   (975, "%@MWm"),
 ]
 
-fn letter_width(letter: Char) -> Int {
+pub fn letter_width(letter: Char) -> Int {
   letter_widths.first_where(((_, letters)) => letters.contains("{letter}"))?.0 else 1000
 }
 

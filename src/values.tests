@@ -9,6 +9,12 @@ test "a time can mix its units" {
   expect seconds(given("7 h 40 min")) == whole(27_600)
 }
 
+test "each unit can be spelled out" {
+  expect seconds(given("1 sec 2 second 4 seconds")) == whole(7)
+  expect seconds(given("1 minute 2 minutes")) == whole(180)
+  expect seconds(given("1 hour 2 hours")) == whole(10_800)
+}
+
 test "a time needs a unit that's known" {
   expect seconds(given(each("90", "90s", "2 days", "1 h 30", "-1 s"))) fails Mistake { line: 7, .. }
 }
