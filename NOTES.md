@@ -27,6 +27,7 @@
 - Suppliers and the customer take no time, and have no timeline step.
 - If branches tie for slowest, the one whose start is listed first wins. If they start at the same
   shared part, its first `feeds` line wins.
+- If piles tie for the longest wait, the header names the one that a part reaches first.
 - A shared part waits by its total demand. It's drawn in full on its slowest way to the customer,
   and each of its other users gets a dashed card that points there.
 - Names ignore case and extra spaces, have to be unique, and can't have a colon.
@@ -37,3 +38,4 @@
   was rounded has "≈", or "about" in the headline, where days and weeks have one decimal. Quantities
   are never rounded, and a stage's tooltip has its exact demand.
 - The map is never saved over its own description, and a run that fails leaves an old map alone.
+  If the description is on standard input, any file with just the same contents counts as it.

@@ -25,23 +25,24 @@ claim before io.save_or_print(_, _) { reader.read returned _ }
 claim never uses files except [files.read, io.save_or_print]
 
 fn read_description(options: Options) -> List<u8> {
-  if options.file?.path() is some(input) {
-    refuse_to_overwrite(io.stat(input), options)
-    return io.reader(input).read_all()
+  bytes = io.reader_or_stdin(options.file?.path()).read_all()
+  output = options.out?.path() else return bytes
+  would_overwrite = is_description(output, options, bytes) catch e {
+    fail Failure.write_failed("couldn't write the map: {e}")
   }
 
-  // After `< FILE`, standard input is a file that -o could name too.
-  redirected = io.open_stdin() else return io.read_stdin()
-  refuse_to_overwrite(redirected.stat(), options)
-  redirected.read_all()
+  if would_overwrite {
+    fail Failure.cannot_start("the map would overwrite its description")
+  }
+
+  bytes
 }
 
-fn refuse_to_overwrite(description: io.Stat?, options: Options) {
-  if description is some(input) and options.out?.path() is some(output) {
-    if io.stat(output) is some(existing) and existing.is_same_file(input) {
-      fail Failure.cannot_start("the map would overwrite its description")
-    }
-  }
+// Standard input may be a pipe, which hides the file that it came from, so that goes by contents.
+fn is_description(output: Path, options: Options, bytes: [u8]) -> Bool {
+  if options.file?.path() is some(input) { return io.is_same_file(input, output) }
+  existing = io.stat(output) else return false
+  existing.kind is :file and 0 < existing.size == bytes.size and io.read(output) == bytes
 }
 
 fn run(options: Options) {

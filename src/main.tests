@@ -84,6 +84,19 @@ test "trouble with files has its own exit codes" with scenarios {
   })
 }
 
+test "the map isn't saved over a description that's piped in" with scenarios {
+  with_tool(() => {
+    expect run_command("-o small.vsm", input: small)
+      == CommandResult { exit_code: 2, stderr: "vsm: the map would overwrite its description\n" }
+    expect read_file("small.vsm") == small
+
+    // Another file of the same size is just an old map.
+    scenarios.write_file("map.svg", "x".repeat(small.size))
+    expect run_command("-o map.svg", input: small) == CommandResult {}
+    expect read_file("map.svg") == run_command("small.vsm").stdout
+  })
+}
+
 test "a reader that goes away ends the tool with 141" with scenarios {
   with_tool(() => {
     process = start_command("small.vsm")

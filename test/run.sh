@@ -44,6 +44,7 @@ for map in stools.vsm link.vsm; do
   expect_exit 2 "$PROGRAM" stools.vsm -o "$map"
   expect_exit 2 "$PROGRAM" -o "$map" < stools.vsm
   expect_exit 2 "$PROGRAM" - -o "$map" < stools.vsm
+  cat stools.vsm | expect_exit 2 "$PROGRAM" -o "$map"
   expect_text err 'would overwrite its description'
   diff original.vsm stools.vsm
 done
@@ -51,6 +52,11 @@ done
 expect_exit 0 "$PROGRAM" -o stools.svg < stools.vsm
 cat stools.vsm | expect_exit 0 "$PROGRAM"
 diff stools.svg out
+
+# A path that can't even be looked at is a map that can't be written.
+ln -s loop.svg loop.svg
+expect_exit 3 "$PROGRAM" stools.vsm -o loop.svg
+expect_exit 3 "$PROGRAM" -o loop.svg < stools.vsm
 
 echo 'stock Legs' > bad.vsm
 expect_exit 1 "$PROGRAM" bad.vsm
