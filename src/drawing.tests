@@ -317,6 +317,35 @@ test "each instruction has one arrow, from its sender and in its color" (
   }
 }
 
+// The sender and the receiver of each order whose arrow ends further along the flow than it starts.
+fn forward_orders(map: Picture) -> List<(Text, Text)> {
+  map.loose.arrows().filter(arrow => not is_material(arrow, map)).filter_map(arrow => {
+    (from, to) = (map.card_at(arrow.tail()), map.card_at(arrow.tip()))
+    if from.area().middle() < to.area().middle() { (from.name(), to.name()) } else { none }
+  })
+}
+
+test "orders move backward from rival planners, and along a chain of planners" {
+  planners = each(
+    "told by Expediter\nplanner MRP\nplanner Expediter",
+    "planner MRP\ntold by Plan\nplanner Plan\ntold by Sales\nplanner Sales\ntold by Shop",
+    "planner MRP\nplanner Purchasing\ntold by MRP",
+  )
+  map = drawn_from("""
+    customer Shop
+      demand 10 per day
+    stock Coils
+      count 50
+      feeds Weld
+    process Weld
+      work 2 min
+      feeds Shop
+      told by MRP
+    {planners}
+    """)
+  expect forward_orders(map) == []
+}
+
 test "no arrow runs through a card or a label" (drawn: List<Sample>, variation: Variation) {
   (_, map) = modeled(drawn, variation)
   blocks = map.all("process stock company planner repeat step totals").map(group => group.area())
