@@ -346,6 +346,18 @@ test "orders move backward from rival planners, and along a chain of planners" {
   expect forward_orders(map) == []
 }
 
+test "an order from a planner or the customer never moves forward, except in a loop of planners" (
+  drawn: List<Sample>,
+  variation: Variation,
+) {
+  (plain, map) = modeled(drawn, variation)
+  for (sender, receiver) in forward_orders(map) {
+    (from, to) = (plain.position(sender), plain.position(receiver))
+    expect plain.items[from].kind is some(:process | :stock | :supplier)
+      or plain.planners_behind(from).has(to)
+  }
+}
+
 test "no arrow runs through a card or a label" (drawn: List<Sample>, variation: Variation) {
   (_, map) = modeled(drawn, variation)
   blocks = map.all("process stock company planner repeat step totals").map(group => group.area())

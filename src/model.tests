@@ -1,5 +1,6 @@
 // Works out a generated factory's figures straight from NOTES.md, by trying every branch. It shares
 // only the arithmetic of fractions with the program, since ties need exact figures.
+import graph
 import ./fraction { Fraction, Positive, whole }
 import ./samples { Item, Variation }
 
@@ -59,4 +60,15 @@ pub fn Model.slowest_branch(self) -> List<Int> {
   fed = @items.flat_map(item => item.feeds.map(((user, _)) => user))
   starts = @variation.listing(@items).filter(at => not fed.has(at))
   @first_slowest(starts.flat_map(at => @ways_from(at)))
+}
+
+pub fn Model.position(self, name: Str) -> Int {
+  @items.find_where(item => item.name == name) else panic("{name} is listed")
+}
+
+// An item, the planners that tell it, the planners that tell those, and so on.
+pub fn Model.planners_behind(self, receiver: Int) -> Set<Int> {
+  graph.reachable([receiver], at => {
+    @items[at].senders.filter(sender => @items[sender].kind == :planner)
+  })
 }
