@@ -17,7 +17,8 @@
 4. Every timeline step sits beneath the process or stock pile that it describes.
 5. A process is flagged if nobody tells it what to make, or if several do, and never otherwise.
 6. The map can be read: material moves to the right beneath the flow of orders, no box covers
-   another, and no line runs through a box.
+   another, and no line runs through a box. An order from a planner or the customer moves left or
+   down, unless it's between planners who tell each other in a loop.
 7. A description with a mistake gets a message that says where, and never a misleading map.
 
 ## Other rules
@@ -30,6 +31,8 @@
 - If piles tie for the longest wait, the header names the one that a part reaches first.
 - A shared part waits by its total demand. It's drawn in full on its slowest way to the customer,
   and each of its other users gets a dashed card that points there.
+- A planner stands as far left as lets its orders move backward, and the customer moves right to
+  stay under the last one. An order from any other stage goes whichever way its receiver is.
 - Names ignore case and extra spaces, have to be unique, and can't have a colon.
 - These are refused: material that loops or doesn't reach the customer, a demand or a quantity of
   zero, a factory with no process or stock, anything that tells itself, and a section that names the

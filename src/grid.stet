@@ -1,6 +1,8 @@
 // Gives everything on the map a column and a row. Material moves one column to the right at each
 // stage. The slowest branch has the bottom row, next to the timeline, and the other branches merge
-// into it from above. The planners have row 0.
+// into it from above. The planners have row 0, and the customer moves further right if they need
+// the room.
+import graph
 import ./factory { Factory, Party }
 import ./fraction { Fraction }
 import ./lead_time { LeadTime }
@@ -34,6 +36,15 @@ pub spec fn has_one_cell_per_place(cells: [Cell]) -> Bool {
   }
 }
 
+// The flow goes right, and only planners are in any columns that it passes.
+pub spec fn passes_no_stage(flow: Flow, cells: [Cell]) -> Bool {
+  from = cells.get(flow.from) else return false
+  to = cells.get(flow.to) else return false
+  from.column < to.column and every cell in cells {
+    cell.row == 0 or cell.column <= from.column or to.column <= cell.column
+  }
+}
+
 pub fn arrange(factory: Factory, slowest: LeadTime) -> Grid {
   claim every at in 0..factory.stages.size {
     at < result.cells.size and result.cells[at].content == :stage(at)
@@ -42,8 +53,9 @@ pub fn arrange(factory: Factory, slowest: LeadTime) -> Grid {
   claim has_one_cell_per_place(result.cells)
   claim every cell in result.cells { (cell.row == 0) == (cell.content is :planner(_)) }
   claim every flow in result.flows {
-    flow.to < flow.from < result.cells.size
-      and result.cells[flow.from].column + 1 == result.cells[flow.to].column
+    passes_no_stage(flow, result.cells)
+      and result.cells[flow.from].row > 0
+      and result.cells[flow.to].row > 0
   }
 
   stage_count = factory.stages.size
@@ -65,19 +77,20 @@ pub fn arrange(factory: Factory, slowest: LeadTime) -> Grid {
   }
 
   spots = stack_branches(inputs_by_cell(factory, slowest, contents, flows), proof_only(flows))
-  columns = max(spots.values().map(spot => spot.depth + 1).max() else 0, factory.planners.size)
+  deepest = spots.values().map(spot => spot.depth).max() else 0
   rows = (spots.values().map(spot => spot.level).max() else 0) + 2
-  planner_columns = spread(wanted_columns(factory, spots, columns), columns)
+  planner_columns = place_planners(factory, spots, deepest)
+  last_column = max(deepest, planner_columns.max() else 0)
   cells = List.filled_by(contents.size, at => match contents[at] {
     :planner(index) => Cell { content: contents[at], column: planner_columns[index], row: 0 }
     :stage(_) | :repeat(_) => Cell {
       content: contents[at],
-      column: columns - 1 - spots[at].depth,
+      column: if spots[at].depth == 0 { last_column } else { deepest - spots[at].depth },
       row: rows - 1 - spots[at].level,
     }
   })
 
-  Grid { cells, flows, stage_count, columns, rows }
+  Grid { cells, flows, stage_count, columns: last_column + 1, rows }
 }
 
 // Lists the cells that feed each cell. The first will share its row, so that's the one on the
@@ -149,42 +162,56 @@ fn stack_branches(inputs: [List<Size>], flows: ProofOnly<List<Flow>>) -> Map<Int
   spots
 }
 
-// A planner belongs above the last stage that it tells, so that its orders all move backward. One
-// that tells no stage belongs above the customer.
-fn wanted_columns(factory: Factory, spots: Map<Int, Spot>, columns: Size) -> List<Int> {
-  var depths = List<Int?>.filled(factory.planners.size, none)
+// Gives each planner a column of its own, from which its orders move backward. That's the first
+// free one that's above or after each stage that it tells, and after each planner that it tells.
+fn place_planners(factory: Factory, spots: Map<Int, Spot>, deepest: Size) -> List<Size> {
+  count = factory.planners.size
+  var earliest = List.filled(count, 0), told = List.filled(count, List<Int>())
   for at, stage in factory.stages {
     for instruction in stage.instructions {
-      :planner(index) = instruction.sender else continue
-      depths[index] = min(depths[index] else spots[at].depth, spots[at].depth)
+      :planner(sender) = instruction.sender else continue
+      earliest[sender] = max(earliest[sender], deepest - spots[at].depth)
     }
   }
 
-  depths.map(depth => columns - 1 - (depth else 0))
+  for at, planner in factory.planners {
+    for instruction in planner.instructions {
+      if instruction.sender is :planner(sender) { told[sender].push(at) }
+    }
+  }
+
+  // Each planner comes after those that it tells, unless they're in a loop. The sort keeps that.
+  order = graph.Graph.of_lists(told).postorder(List.filled_by(count, at => at))
+  for at in order {
+    for receiver in told[at] { earliest[at] = max(earliest[at], earliest[receiver]) }
+  }
+
+  spread(order.sorted_by(at => earliest[at]), earliest)
 }
 
-// Gives each planner a column of its own, as near as there's room to the one that it wants.
-fn spread(wanted: [Int], columns: Size) -> List<Size> {
-  proved require wanted.size <= columns
-  claim result.size == wanted.size
+// Hands out columns from left to right, to the planners in `order`.
+fn spread(order: [u32], earliest: [Int]) -> List<Size> {
+  proved require every at in 0..earliest.size {
+    any listed in order { listed == at }
+  }
+
+  claim result.size == earliest.size
   claim every at in 0..result.size {
     every other in 0..at { result[at] != result[other] }
   }
 
-  order = List.filled_by(wanted.size, at => at).sorted_by(at => -wanted[at])
-  var given = List<Size>.filled(wanted.size, 0), taken: Int = columns
+  var given = List<Size>.filled(earliest.size, 0), free = 0
   for rank, at in order {
-    invariant given.size == wanted.size and taken >= order.size - rank
-    invariant every done in 0..rank { given[order[done]] >= taken }
+    invariant given.size == earliest.size
+    invariant every done in 0..rank { order[done] < given.size and given[order[done]] < free }
     invariant every one in 0..rank {
       every other in 0..rank {
         order[one] == order[other] or given[order[one]] != given[order[other]]
       }
     }
 
-    still_to_place = order.size - 1 - rank
-    taken = max(min(wanted[at], taken - 1), still_to_place)
-    given[at] = taken
+    given[at] = max(earliest[at], free)
+    free = given[at] + 1
   }
 
   given

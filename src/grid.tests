@@ -36,11 +36,13 @@ test "a shared part is drawn once, and repeated for its other user" {
     == ["...", "aB.", "ACZ"]
 }
 
-test "a planner sits above the last stage that it tells, and the grid widens for a crowd" {
+test "a planner sits above the last stage that it tells, and the customer makes room for a crowd" {
   line =
     "process A\nwork 1 s\nfeeds B\ntold by P\nprocess B\nwork 1 s\nfeeds Z\ntold by P\nplanner P\n"
   expect sketch(line) == [".P.", "ABZ"]
-  expect sketch(line + "planner Q\nplanner R\nplanner S\n") == ["PSRQ", ".ABZ"]
+  expect sketch(line + "planner Q\nplanner R\nplanner S\n") == ["QRSP", "AB.Z"]
+  expect sketch(line + "told by Q\nplanner R\nplanner Q\ntold by R\n") == [".PQR", "AB.Z"]
+  expect sketch(line + "told by Q\nplanner Q\ntold by P\n") == [".QP", "ABZ"]
 }
 
 test "cells never share a place, and material moves one column right" (drawn: List<Sample>) {
@@ -51,7 +53,10 @@ test "cells never share a place, and material moves one column right" (drawn: Li
   expect slowest.branch.all(at => grid.cells[at].row == grid.rows - 1)
   expect grid.flows.size == factory.stages.sum(stage => stage.feeds.size)
   for flow in grid.flows {
-    expect grid.cells[flow.from].column + 1 == grid.cells[flow.to].column
+    // Only the customer moves aside, and no further than the last planner.
+    next = grid.cells[flow.from].column + 1
+    last_planner = grid.cells.filter(cell => cell.row == 0).map(cell => cell.column).max() else 0
+    expect grid.cells[flow.to].column == if flow.to == 0 { max(next, last_planner) } else { next }
     expect 0 < grid.cells[flow.from].row <= grid.cells[flow.to].row
   }
 }

@@ -85,15 +85,20 @@ pub spec fn are_apart(one: Box, other: Box) -> Bool {
     or other.bottom < one.top
 }
 
-// The line goes right from one of its boxes to the other, across a gap that has no box in it.
-pub spec fn crosses_an_empty_gap(line: MaterialLine, boxes: [Box]) -> Bool {
+// The line goes right from one of its boxes to the other, and any box in between is above all of
+// it.
+pub spec fn meets_no_box(line: MaterialLine, boxes: [Box]) -> Bool {
   from = boxes.get(line.flow.from) else return false
   to = boxes.get(line.flow.to) else return false
   from.right < to.left
     and line.points.first()?.x == from.right
     and line.points.last()?.x == to.left
     and (every at in 1..line.points.size { line.points[at - 1].x <= line.points[at].x })
-    and every box in boxes { box.right <= from.right or to.left <= box.left }
+    and every box in boxes {
+      box.right <= from.right
+        or to.left <= box.left
+        or every point in line.points { box.bottom < point.y }
+    }
 }
 
 pub fn lay_out(factory: Factory, analysis: Analysis) -> Layout {
@@ -114,7 +119,7 @@ pub fn lay_out(factory: Factory, analysis: Analysis) -> Layout {
     }
   }
 
-  claim every line in result.material { crosses_an_empty_gap(line, result.boxes) }
+  claim every line in result.material { meets_no_box(line, result.boxes) }
 
   places = grid.arrange(factory, analysis.lead_time)
   faces = places.cells.map(cell => cards.card_for(cell.content, factory, analysis))
@@ -168,7 +173,7 @@ fn quantity_room(places: Grid) -> List<Int> {
 
   var room = List.filled(places.columns + 1, 0)
   for flow in places.flows {
-    edit widest = room[places.cells[flow.to].column]
+    edit widest = room[places.cells[flow.from].column + 1]
     widest = max(widest, lettering.width(quantity_label(flow), quantity_font))
   }
 
