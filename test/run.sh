@@ -49,6 +49,9 @@ for map in stools.vsm link.vsm; do
   diff original.vsm stools.vsm
 done
 
+cat stools.vsm | expect_exit 2 "$PROGRAM" /dev/stdin -o stools.vsm
+diff original.vsm stools.vsm
+
 expect_exit 0 "$PROGRAM" -o stools.svg < stools.vsm
 cat stools.vsm | expect_exit 0 "$PROGRAM"
 diff stools.svg out
