@@ -37,20 +37,33 @@ expect_text stools.svg 'Shop &amp; &lt;Sons&gt;'
 expect_exit 0 "$PROGRAM" < stools.vsm
 diff stools.svg out
 
-# However the description is reached, the map isn't saved over it.
+# Each way that a description can arrive. The arguments are passed on.
+by_name() { "$PROGRAM" stools.vsm "$@"; }
+by_link() { "$PROGRAM" link.vsm "$@"; }
+by_redirect() { "$PROGRAM" "$@" < stools.vsm; }
+by_dash() { "$PROGRAM" - "$@" < stools.vsm; }
+by_pipe() { cat stools.vsm | "$PROGRAM" "$@"; }
+by_redirect_as_file() { "$PROGRAM" /dev/stdin "$@" < stools.vsm; }
+by_pipe_as_file() { cat stools.vsm | "$PROGRAM" /dev/stdin "$@"; }
+by_descriptor() { cat stools.vsm | "$PROGRAM" /dev/fd/3 "$@" 3<&0 < /dev/null; }
+by_named_pipe() { timeout 20 cp stools.vsm fifo & "$PROGRAM" fifo "$@"; }
+
+# However it arrives, the map replaces an old map, and never the description under any name.
 cp stools.vsm original.vsm
 ln -s stools.vsm link.vsm
-for map in stools.vsm link.vsm; do
-  expect_exit 2 "$PROGRAM" stools.vsm -o "$map"
-  expect_exit 2 "$PROGRAM" -o "$map" < stools.vsm
-  expect_exit 2 "$PROGRAM" - -o "$map" < stools.vsm
-  cat stools.vsm | expect_exit 2 "$PROGRAM" -o "$map"
-  expect_text err 'would overwrite its description'
-  diff original.vsm stools.vsm
-done
+ln stools.vsm hard.vsm
+mkfifo fifo
+for way in name link redirect dash pipe redirect_as_file pipe_as_file descriptor named_pipe; do
+  for map in stools.vsm link.vsm hard.vsm; do
+    expect_exit 2 "by_$way" -o "$map"
+    expect_text err 'would overwrite its description'
+    diff original.vsm "$map"
+  done
 
-cat stools.vsm | expect_exit 2 "$PROGRAM" /dev/stdin -o stools.vsm
-diff original.vsm stools.vsm
+  echo old > map.svg
+  expect_exit 0 "by_$way" -o map.svg
+  diff stools.svg map.svg
+done
 
 expect_exit 0 "$PROGRAM" -o stools.svg < stools.vsm
 cat stools.vsm | expect_exit 0 "$PROGRAM"
