@@ -41,4 +41,4 @@
   was rounded has "≈", or "about" in the headline, where days and weeks have one decimal. Quantities
   are never rounded, and a stage's tooltip has its exact demand.
 - The map is never saved over its own description, and a run that fails leaves an old map alone.
-  If the description is on standard input, any file with just the same contents counts as it.
+  Any file with just the same contents counts as the description.

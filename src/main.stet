@@ -38,9 +38,9 @@ fn read_description(options: Options) -> List<u8> {
   bytes
 }
 
-// Standard input may be a pipe, which hides the file that it came from, so that goes by contents.
+// Any input may be a pipe, which hides the file that it came from, so this goes by contents too.
 fn is_description(output: Path, options: Options, bytes: [u8]) -> Bool {
-  if options.file?.path() is some(input) { return io.is_same_file(input, output) }
+  if options.file?.path() is some(input) and io.is_same_file(input, output) { return true }
   existing = io.stat(output) else return false
   existing.kind is :file and 0 < existing.size == bytes.size and io.read(output) == bytes
 }

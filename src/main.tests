@@ -90,6 +90,10 @@ test "the map isn't saved over a description that's piped in" with scenarios {
       == CommandResult { exit_code: 2, stderr: "vsm: the map would overwrite its description\n" }
     expect read_file("small.vsm") == small
 
+    // An exact copy can't be told from the source of a pipe.
+    scenarios.write_file("copy.vsm", small)
+    expect run_command("small.vsm -o copy.vsm").exit_code == 2 and read_file("copy.vsm") == small
+
     // Another file of the same size is just an old map.
     scenarios.write_file("map.svg", "x".repeat(small.size))
     expect run_command("-o map.svg", input: small) == CommandResult {}
