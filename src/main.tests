@@ -57,10 +57,10 @@ test "a mistake is reported with its line, and leaves the old map alone" with sc
     expect read_file("map.svg") == "old"
     expect run_command("") == CommandResult { exit_code: 1, stderr: "vsm: there's no customer\n" }
 
-    latin1: List<u8> = [0xE9]
+    latin1 = concat([small, "\nplanner Caf", [0xE9], "\n"])
     scenarios.write_file("latin1.vsm", latin1)
     expect run_command("latin1.vsm")
-      == CommandResult { exit_code: 1, stderr: "vsm: the description isn't UTF-8 text\n" }
+      == CommandResult { exit_code: 1, stderr: "vsm: line 6: the description isn't UTF-8 text\n" }
   })
 }
 
