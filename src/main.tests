@@ -64,6 +64,20 @@ test "a mistake is reported with its line, and leaves the old map alone" with sc
   })
 }
 
+type HighByte = u8 where it >= 0x80
+
+test "a stray byte is reported with its line, wherever it is" (position: u16, stray: HighByte)
+    with scenarios {
+  var lines = small.lines().map(line => copy line.bytes)
+  at = Int(position) % lines.size
+  lines[at].insert(Int(position) / lines.size % (lines[at].size + 1), stray)
+  with_tool(() => {
+    scenarios.write_file("stray.vsm", lines.join(copy "\n".bytes))
+    result = run_command("stray.vsm")
+    expect result.exit_code == 1 and result.stderr.starts_with("vsm: line {at + 1}: ")
+  })
+}
+
 test "a crash or a failing disk leaves the old map or the new one" with scenarios {
   with_tool(() => {
     scenarios.write_file("map.svg", "old")
