@@ -47,8 +47,7 @@ fn is_description(output: Path, options: Options, bytes: [u8]) -> Bool {
 
 fn run(options: Options) {
   bytes = read_description(options) catch io.Error(e) { fail Failure.cannot_start("{e}") }
-  description = bytes.utf8() else fail Failure.mistaken("the description isn't UTF-8 text")
-  factory = reader.read(description) catch Mistake { line, message } {
+  factory = reader.read(outline.decode(bytes)) catch Mistake { line, message } {
     fail Failure.mistaken(if line is some(number) { "line {number}: {message}" } else { message })
   }
 

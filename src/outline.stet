@@ -42,6 +42,13 @@ pub fn Section.detail(self, keyword: Keyword) -> read Detail? {
   @details.first_where(detail => detail.keyword == keyword)
 }
 
+pub fn decode(bytes: [u8]) -> Str {
+  if bytes.utf8() is some(description) { return description }
+  stray = bytes.find_invalid_utf8() else panic("the bytes aren't UTF-8")
+  line = bytes[..stray + 1].utf8_lossy().lines().size
+  fail Mistake { line, message: "the description isn't UTF-8 text" }
+}
+
 pub fn read(description: Str) -> Outline {
   var preamble = Section { kind: :preamble, name: "", line: 1 }, sections = List<Section>()
   for index, raw in description.trim_prefix("\u{FEFF}").lines() {
