@@ -24,6 +24,11 @@ test "spacing, Windows line ends and a byte-order mark make no difference" {
     == read("stock Steel tube\ncount 5")
 }
 
+test "a carriage return by itself ends a line" {
+  expect read("process Weld\ntold by Ann: list\rtold by Bob")
+    == read("process Weld\ntold by Ann: list\ntold by Bob")
+}
+
 test "a line that's malformed or out of place is refused" {
   expect mistake_in("process") == "1: this process needs a name"
   expect mistake_in("stock a: b") == "1: a name can't have a colon in it"
