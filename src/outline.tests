@@ -1,3 +1,5 @@
+import ./samples { Sample }
+
 fn mistake_in(description: Str) -> Text {
   _ = read(description) catch e { return "{e.line else 0}: {e.message}" }
   "none"
@@ -27,6 +29,29 @@ test "spacing, Windows line ends and a byte-order mark make no difference" {
 test "a carriage return by itself ends a line" {
   expect read("process Weld\ntold by Ann: list\rtold by Bob")
     == read("process Weld\ntold by Ann: list\ntold by Bob")
+}
+
+fn line_of_stray(bytes: [u8]) -> Int? {
+  _ = decode(bytes) catch e { return e.line }
+  none
+}
+
+table LineEnd | text: Str {
+  unix        | "\n"
+  windows     | "\r\n"
+  old_mac     | "\r"
+}
+
+test "lines and their numbers are the same with any mix of line ends" (
+  drawn: List<Sample>,
+  ends: [LineEnd; 5],
+) {
+  plain = "# A comment\n{samples.describe(samples.items(drawn))}"
+  var mixed = ""
+  for at, line in plain.lines() { mixed += "{line}{ends[at % ends.size].text}" }
+  expect read(mixed) == read(plain)
+
+  expect line_of_stray(concat([mixed, [0xE9]])) == plain.lines().size + 1
 }
 
 test "a line that's malformed or out of place is refused" {
