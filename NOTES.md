@@ -33,6 +33,7 @@
   and each of its other users gets a dashed card that points there.
 - A planner stands as far left as lets its orders move backward, and the customer moves right to
   stay under the last one. An order from any other stage goes whichever way its receiver is.
+- A description is UTF-8, and its lines may end with LF, CR LF or CR, in any mix.
 - Names ignore case and extra spaces, have to be unique, and can't have a colon.
 - These are refused: material that loops or doesn't reach the customer, a demand or a quantity of
   zero, a factory with no process or stock, anything that tells itself, and a section that names the

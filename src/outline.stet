@@ -45,13 +45,13 @@ pub fn Section.detail(self, keyword: Keyword) -> read Detail? {
 pub fn decode(bytes: [u8]) -> Str {
   if bytes.utf8() is some(description) { return description }
   stray = bytes.find_invalid_utf8() else panic("the bytes aren't UTF-8")
-  line = bytes[..stray + 1].utf8_lossy().lines().size
+  line = with_plain_line_ends(bytes[..stray + 1].utf8_lossy()).lines().size
   fail Mistake { line, message: "the description isn't UTF-8 text" }
 }
 
 pub fn read(description: Str) -> Outline {
   var preamble = Section { kind: :preamble, name: "", line: 1 }, sections = List<Section>()
-  for index, raw in description.trim_prefix("\u{FEFF}").lines() {
+  for index, raw in with_plain_line_ends(description.trim_prefix("\u{FEFF}")).lines() {
     line = index + 1
     text = unicode.words(raw).join(" ")
     if text.is_empty() or text.starts_with("#") { continue }
@@ -67,6 +67,9 @@ pub fn read(description: Str) -> Outline {
 
   Outline { preamble, sections }
 }
+
+// As in an editor, a carriage return ends a line even if no line feed follows it.
+fn with_plain_line_ends(text: Str) -> Text { text.replace("\r\n", "\n").replace("\r", "\n") }
 
 // Returns what follows `keyword`, if the text starts with it as a whole word.
 fn after(text: Str, keyword: Str) -> Text? {
