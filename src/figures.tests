@@ -63,3 +63,9 @@ test "a time keeps its fraction of a second" {
   expect clock_time(of("3660.25")) == "1 h 1 min 0.25 s"
     and clock_time(of("181/3")) == "1 min ≈0.33 s"
 }
+
+test "a unit suits the figure as it's shown, after rounding" {
+  expect clock_time(of("7199.999")) == "≈2 h" and clock_time(of("59.995")) == "≈1 min"
+  expect clock_time(of("59.994")) == "≈59.99 s"
+  expect counted(of(each("1.001", "0.999")), "day") == "≈1 day"
+}
