@@ -69,3 +69,42 @@ test "a unit suits the figure as it's shown, after rounding" {
   expect clock_time(of("59.994")) == "≈59.99 s"
   expect counted(of(each("1.001", "0.999")), "day") == "≈1 day"
 }
+
+// A number that's less than 1 from `target`, on either side.
+fn near(target: u64, miss: Bottom) -> Fraction {
+  steps = u64(miss) + 1
+  whole(target * steps + 1 - each(0, 1, 2)).over(whole(steps))
+}
+
+test "a unit is singular just when the figure beside it is 1" (miss: Bottom) {
+  value = near(each(1, 2, 11), miss)
+  for shown in [counted(value, "day"), roughly(value, "day")] {
+    [digits, unit] = shown.replace("≈", "").replace("about ", "").words().list()
+      else panic("it's a figure and a unit")
+    expect unit == if digits == "1" { "day" } else { "days" }
+  }
+}
+
+test "a time that's nearly whole minutes reads back as itself, with no part that's too large" (
+  minutes: u8,
+  miss: Bottom,
+) {
+  seconds = near((u64(minutes) + 1) * 60, miss)
+  shown = clock_time(seconds)
+  var total = whole(0)
+  for part in shown.replace("≈", "").words().list().chunks(2) {
+    count = of(part[0])
+    expect not count.is_zero() and not whole(60).is_at_most(count)
+    scale: u64 = match part[1] {
+      "h" => 3600
+      "min" => 60
+      else => 1
+    }
+
+    total = total.plus(count.times(whole(scale)))
+  }
+
+  slack = of("0.005")
+  expect total.is_at_most(seconds.plus(slack)) and seconds.is_at_most(total.plus(slack))
+  expect shown.contains("≈") == (total != seconds)
+}
