@@ -1,7 +1,7 @@
 // Writes fractions for people. This is the only place where anything is rounded, and a figure that
 // was rounded says so.
 import big { Nat }
-import ./fraction { Fraction, whole }
+import ./fraction { Fraction }
 
 // The decimals that a quantity can have before it's clearer as a fraction.
 const max_exact_places = 6
@@ -53,18 +53,27 @@ fn round(number: Fraction, places: Size) -> Rounded {
   }
 }
 
-// Writes a number to two decimals. A small one gets as many as it takes to show two digits, so that
-// it never looks like zero.
-pub fn number(value: Fraction) -> Text {
+// Rounds to two decimals. A small number gets as many as it takes to show two digits, so that it
+// never looks like zero.
+fn round_to_show(value: Fraction) -> Rounded {
   // Three decimals to ten bits is a little too few, so the loop has only a few places to add.
   var places: Size = max(2, (value.bottom.bit_length() - value.top.bit_length()) * 3 / 10)
   while not value.is_zero() and scaled(value, places).quotient.compare(Nat.from_u64(10)) < 0 {
     places += 1
   }
 
-  rounded = round(value, places)
-  if rounded.is_exact { rounded.digits } else { "≈{rounded.digits}" }
+  round(value, places)
 }
+
+fn Rounded.marked(self) -> Text {
+  if @is_exact { @digits } else { "≈{@digits}" }
+}
+
+fn Rounded.noun(self, unit: Str) -> Text {
+  if @digits == "1" { unit } else { "{unit}s" }
+}
+
+pub fn number(value: Fraction) -> Text { round_to_show(value).marked() }
 
 // Writes a number with no rounding, as 0.125 or 1/3.
 pub fn exact(value: Fraction) -> Text {
@@ -74,26 +83,34 @@ pub fn exact(value: Fraction) -> Text {
 
 // Writes a number with its unit, as in "1 day" or "2.5 days".
 pub fn counted(value: Fraction, unit: Str) -> Text {
-  "{number(value)} {unit}{if value == whole(1) { "" } else { "s" }}"
+  rounded = round_to_show(value)
+  "{rounded.marked()} {rounded.noun(unit)}"
 }
 
 // Writes a length of time for a sentence, as in "3 weeks" or "about 2.5 weeks".
 pub fn roughly(value: Fraction, unit: Str) -> Text {
   rounded = round(value, 1)
-  plural = if rounded.digits == "1" { "" } else { "s" }
-  "{if rounded.is_exact { "" } else { "about " }}{rounded.digits} {unit}{plural}"
+  "{if rounded.is_exact { "" } else { "about " }}{rounded.digits} {rounded.noun(unit)}"
 }
 
 // Writes seconds as in "45 s" or "1 h 5 min".
 pub fn clock_time(seconds: Fraction) -> Text {
   minutes = divide(seconds.top, seconds.bottom.mul(Nat.from_u64(60)))
-  hours = divide(minutes.quotient, Nat.from_u64(60))
+  rest = round_to_show(fraction.in_lowest_terms(minutes.remainder, seconds.bottom))
+  if rest.digits == "60" {
+    return "≈{hours_and_minutes(minutes.quotient.add(Nat.from_u64(1))).join(" ")}"
+  }
+
+  var parts = hours_and_minutes(minutes.quotient)
+  if parts.is_empty() or not minutes.remainder.is_zero() { parts.push("{rest.marked()} s") }
+  parts.join(" ")
+}
+
+// Leaves out either one that's zero.
+fn hours_and_minutes(minutes: Nat) -> List<Text> {
+  hours = divide(minutes, Nat.from_u64(60))
   var parts = List<Text>()
   if not hours.quotient.is_zero() { parts.push("{hours.quotient.decimal().with_commas()} h") }
   if not hours.remainder.is_zero() { parts.push("{hours.remainder} min") }
-  if parts.is_empty() or not minutes.remainder.is_zero() {
-    parts.push("{number(fraction.in_lowest_terms(minutes.remainder, seconds.bottom))} s")
-  }
-
-  parts.join(" ")
+  parts
 }

@@ -1,3 +1,5 @@
+import ./fraction { whole }
+
 fn of(text: Str) -> Fraction {
   fraction.parse(text) else panic("the test's number is well formed")
 }
