@@ -17,6 +17,10 @@ const band_margin = 12
 
 pub fn draw(factory: Factory) -> Text {
   // The timeline's proof carries on to the steps that are drawn.
+  claim before timeline.steps(branch, _, _) {
+    any analysis.analyze returned found { branch == found.lead_time.branch }
+  }
+
   claim before ladder.draw_step(step, _, _) {
     any layout.lay_out returned laid_out {
       step.stage < laid_out.boxes.size and timeline.is_beneath(step, laid_out.boxes[step.stage])

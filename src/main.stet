@@ -23,6 +23,7 @@ type Failure = mistaken(Text) | cannot_start(Text) | write_failed(Text)
 // A description that's refused gets no map, and nothing else is written over an old one.
 claim before io.save_or_print(_, _) { reader.read returned _ }
 claim never uses files except [files.read, io.save_or_print]
+claim never uses Stdout except [cli.read, cli.report, io.save_or_print]
 
 fn read_description(options: Options) -> List<u8> {
   bytes = io.reader_or_stdin(options.file?.path()).read_all()
