@@ -3,10 +3,18 @@
 ## Open questions
 - **What counts as competing instructions?** Here, it's being told what to make by two or more
   senders. Only a process's own senders count, so one that's told by a planner whom nobody tells
-  isn't flagged.
+  isn't flagged. Nor are two processes that only tell each other. Should an instruction count only
+  if it leads back to the customer?
 - **Is the work on four legs four times the work on one?** Here it isn't. The timeline follows one
   part through the factory, so quantities multiply demand and leave working time alone.
 - **Are days calendar days?** Here they're working days, and "three weeks" is three working weeks.
+- **Should a month follow the week?** Here it's 20 days unless `month` is given, even after
+  `week 7 days`. A month's stock then shows as 20 days and not about 30, and the map doesn't say
+  how long a month is. It could be four weeks instead, or be required.
+- **Is `work 3 min 30 min` a mistake?** Here it's 33 min. Refusing a unit that's given twice would
+  catch the slip for `30 s`.
+- **Should `-o` refuse any file that isn't a map?** Here it refuses only the description as it was
+  read. So `sed s/a/b/ f | vsm -o f` replaces f, and so does naming another description by mistake.
 
 ## Rules that must always hold
 1. The demand for a part is exactly what its users need: their demand times the quantity in each,
@@ -39,7 +47,10 @@
   zero, a factory with no process or stock, anything that tells itself, and a section that names the
   same user or sender twice. To show two rival lists from one office, make each a planner.
 - A figure is shown to two decimals, or to two digits if it's small, with halves rounded up. One that
-  was rounded has "≈", or "about" in the headline, where days and weeks have one decimal. Quantities
-  are never rounded, and a stage's tooltip has its exact demand.
+  was rounded has "≈". The headline's days and weeks have one decimal, and "about" instead. Seconds
+  that round to 60 become a minute. Quantities are never rounded, and a stage's tooltip has its
+  exact demand.
+- Planners have five colors, so a sixth repeats the first. Orders from processes, piles and
+  suppliers all share one color.
 - The map is never saved over its own description, and a run that fails leaves an old map alone.
   Any file with just the same contents counts as the description.
