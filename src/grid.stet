@@ -202,7 +202,6 @@ fn spread(order: [u32], earliest: [Int]) -> List<Size> {
 
   var given = List<Size>.filled(earliest.size, 0), free = 0
   for rank, at in order {
-    invariant given.size == earliest.size
     invariant every done in 0..rank { order[done] < given.size and given[order[done]] < free }
     invariant every one in 0..rank {
       every other in 0..rank {
