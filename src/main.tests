@@ -27,6 +27,32 @@ test "the map is the same whether it's printed or saved" with scenarios {
   })
 }
 
+// A pile that holds a month's demand.
+fn month_in_stock(calendar: Str, parts: Int) -> Text {
+  "{calendar}\ncustomer Shop\n  demand {parts} per month\nstock Pile\n  count {parts}\n  feeds Shop\n"
+}
+
+test "a month is four of the factory's weeks, and the map says how long that is" with scenarios {
+  with_tool(() => {
+    scenarios.write_file("plant.vsm", month_in_stock("week 7 days", 2800))
+    expect run_command("plant.vsm -o map.svg") == CommandResult {}
+    map = read_file("map.svg") else panic("the map was saved")
+    expect map.contains(">Buys 100 a day<") and map.contains(">28 days<")
+    expect map.contains("takes 4 weeks to deliver<")
+    expect map.contains(" A working day is 8 h, a week is 7 days, and a month is 28 days.<")
+  })
+}
+
+test "a month line wins, before or after the week's" with scenarios {
+  with_tool(() => {
+    calendar = each("month 30 days\nweek 7 days", "week 7 days\nmonth 30 days")
+    expect run_command("-o map.svg", input: month_in_stock(calendar, 3000)) == CommandResult {}
+    map = read_file("map.svg") else panic("the map was saved")
+    expect map.contains(">Buys 100 a day<") and map.contains(">30 days<")
+    expect map.contains("a month is 30 days.<")
+  })
+}
+
 test "flagged processes are named, and still get their map" with scenarios {
   with_tool(() => {
     result = run_command("", input: chair.utf8_lossy())
