@@ -170,7 +170,13 @@ test "the header sums up the slowest branch" (drawn: List<Sample>, variation: Va
   }
 
   details += "A working day is {variation.day_hours} h, "
-  details += "and a week is {Int(variation.week_days).with_noun("day", "days")}."
+  week_length = "a week is {Int(variation.week_days).with_noun("day", "days")}"
+  details += if variation.period is :month {
+    "{week_length}, and a month is {variation.days_in_month().with_noun("day", "days")}."
+  } else {
+    "and {week_length}."
+  }
+
   expect map.loose.words()[..3] == [
     "Value stream map",
     "{figures.clock_time(work)} of work takes {delivery} to deliver",

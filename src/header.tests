@@ -31,6 +31,28 @@ test "the headline's weeks and days are the factory's own" {
   expect header_for("10 h", "0", "day 10 h").headline.ends_with("takes 1 day to deliver")
 }
 
+type Count = u64 where 1 <= it <= 1_000_000
+
+test "with no month line, a month's demand in stock waits four weeks, however long they are" (
+  first: Count,
+  second: Count,
+  parts: Count,
+) {
+  // Any share of the seven days may be worked.
+  (top, bottom) = (7 * min(first, second), max(first, second))
+  factory = reader.read("""
+    week {top}/{bottom} days
+    customer Shop
+      demand {parts} per month
+    stock Pile
+      count {parts}
+      feeds Shop
+    """)
+  figured = analysis.analyze(factory)
+  expect figured.waiting_days == whole(4 * top).over(whole(bottom))
+  expect summarize(factory, figured).headline.ends_with(" takes 4 weeks to deliver")
+}
+
 test "the details name the longest wait" {
   expect header_for("8 h", "3").details
     == "Work is 25% of the lead time. The longest wait on the slowest branch is 3 days, at Legs. "

@@ -80,10 +80,12 @@ pub type Period = day | week | month
 pub data Variation {
   day_hours: DayHours = 8,
   week_days: WeekDays = 5,
-  month_days: MonthDays = 20,
+  month_days: MonthDays? = none,
   period: Period = :day,
   shuffle: u16? = none,
 }
+
+pub fn Variation.days_in_month(self) -> Int { Int(@month_days else (4 * @week_days)) }
 
 // The positions of the items, in the order that the description lists them.
 pub fn Variation.listing(self, factory: [Item]) -> List<Int> {
@@ -97,10 +99,11 @@ pub fn describe(factory: [Item], variation: Variation = Variation {}) -> Text {
   ordered = 6 * match period {
     :day => 1
     :week => Int(week_days)
-    :month => Int(month_days)
+    :month => variation.days_in_month()
   }
 
-  var text = "day {day_hours} h\nweek {week_days} days\nmonth {month_days} days\n"
+  var text = "day {day_hours} h\nweek {week_days} days\n"
+  if month_days is some(days) { text += "month {days} days\n" }
   for at in variation.listing(factory) {
     item = factory[at]
     text += "{item.kind?.name else "customer"} {item.name}\n"

@@ -12,6 +12,11 @@ const usual_month_days = 20
 pub data Periods { calendar: Calendar, month_days: Positive }
 
 pub fn periods(preamble: Section) -> Periods {
+  // A month is four of the factory's own weeks, unless the description says otherwise.
+  claim if succeeds and preamble.detail(:month) is none {
+    result.month_days.exact().equals(result.calendar.week_days.exact().times(whole(4).exact()))
+  }
+
   var day_seconds: Positive = whole(usual_day_hours * 3600)
   if preamble.detail(:day) is some(detail) {
     day_seconds = up_to(seconds(detail), 24 * 3600)
