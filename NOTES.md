@@ -8,9 +8,6 @@
 - **Is the work on four legs four times the work on one?** Here it isn't. The timeline follows one
   part through the factory, so quantities multiply demand and leave working time alone.
 - **Are days calendar days?** Here they're working days, and "three weeks" is three working weeks.
-- **Should a month follow the week?** Here it's 20 days unless `month` is given, even after
-  `week 7 days`. A month's stock then shows as 20 days and not about 30, and the map doesn't say
-  how long a month is. It could be four weeks instead, or be required.
 - **Is `work 3 min 30 min` a mistake?** Here it's 33 min. Refusing a unit that's given twice would
   catch the slip for `30 s`.
 - **Should `-o` refuse any file that isn't a map?** Here it refuses only the description as it was
@@ -28,6 +25,8 @@
    another, and no line runs through a box. An order from a planner or the customer moves left or
    down, unless it's between planners who tell each other in a loop.
 7. A description with a mistake gets a message that says where, and never a misleading map.
+8. With no `month` line, a month's demand in stock waits exactly four working weeks, whatever the
+   week's length.
 
 ## Other rules
 - A stage needs everything that feeds it. If two presses each fill half of one pile, each

@@ -2,7 +2,10 @@
 import ./fraction { Fraction, Positive }
 
 // How long the factory works. Every day on a map is a working day.
-pub data Calendar { day_seconds: Positive, week_days: Positive }
+pub data Calendar { day_seconds: Positive, week_days: Positive, month_days: Positive }
+
+// What the customer's demand is given for.
+pub type Period = day | week | month
 
 pub type Role =
   | supplier
@@ -42,7 +45,13 @@ pub fn is_in_flow_order(stages: [Stage]) -> Bool {
   }
 }
 
-pub data Factory { title: Text, calendar: Calendar, stages: Stages, planners: List<Planner> }
+pub data Factory {
+  title: Text,
+  calendar: Calendar,
+  demand_period: Period,
+  stages: Stages,
+  planners: List<Planner>,
+}
 
 pub fn Factory.name_of(self, party: Party) -> Str {
   match party {

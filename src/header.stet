@@ -1,7 +1,7 @@
 // The top of the map, which says in words what the rest shows.
 import markup
 import ./analysis { Analysis }
-import ./factory { Calendar, Factory }
+import ./factory { Calendar, Factory, Period }
 import ./figures
 import ./fraction { Fraction, Positive, Ratio, whole }
 import ./layout { left_margin }
@@ -33,13 +33,21 @@ pub fn summarize(factory: Factory, figured: Analysis) -> Header {
     )
   }
 
-  day = figures.clock_time(calendar.day_seconds)
-  week = figures.counted(calendar.week_days, "day")
-  sentences.push("A working day is {day}, and a week is {week}.")
+  sentences.push(calendar_sentence(calendar, factory.demand_period))
 
   work = figures.clock_time(figured.work_seconds)
   headline = "{work} of work takes {delivery_time(figured.lead_time.days, calendar)} to deliver"
   Header { title: factory.title, headline, details: sentences.join(" "), work_share }
+}
+
+// The month's length only matters to a demand that's given per month.
+fn calendar_sentence(calendar: Calendar, demand_period: Period) -> Text {
+  day = figures.clock_time(calendar.day_seconds)
+  week = figures.counted(calendar.week_days, "day")
+  if demand_period is not :month { return "A working day is {day}, and a week is {week}." }
+
+  month = figures.counted(calendar.month_days, "day")
+  "A working day is {day}, a week is {week}, and a month is {month}."
 }
 
 type Span = weeks(Fraction) | days(Fraction) | seconds(Fraction)

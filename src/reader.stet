@@ -1,10 +1,10 @@
 // Turns a description into a Factory, by following its names and putting its stages in flow order.
 import graph
 import unicode
-import ./factory { Factory, Feed, Instruction, Party, Planner, Role, Stage }
+import ./factory { Calendar, Factory, Feed, Instruction, Party, Planner, Role, Stage }
 import ./fraction { Positive, whole }
 import ./outline { Detail, Keyword, Mistake, Section }
-import ./values { Periods }
+import ./values
 
 const default_title = "Value stream map"
 
@@ -16,7 +16,7 @@ data Links { feeds: List<Link>, senders: List<Link> }
 pub fn read(description: Str) -> Factory {
   found = outline.read(description)
   sections = found.sections
-  periods = values.periods(found.preamble)
+  calendar = values.read_calendar(found.preamble)
   check_customer(sections)
   links = link_sections(sections)
 
@@ -29,7 +29,7 @@ pub fn read(description: Str) -> Factory {
   stages = stage_order.map(at => Stage {
     name: sections[at].name,
     line: sections[at].line,
-    role: role(sections[at], periods),
+    role: role(sections[at], calendar),
     feeds: links[at].feeds.map(link => feed(link, parties)),
     instructions: instructions(links[at].senders, parties),
   })
@@ -39,8 +39,10 @@ pub fn read(description: Str) -> Factory {
     instructions: instructions(links[at].senders, parties),
   })
 
+  customer = sections[stage_order[0]]
+  (_, demand_period) = values.rate(required(customer, :demand))
   title: Text = found.preamble.detail(:title)?.value else default_title
-  Factory { title, calendar: periods.calendar, stages, planners }
+  Factory { title, calendar, demand_period, stages, planners }
 }
 
 fn positions(sections: [Section]) -> List<Int> { List.filled_by(sections.size, at => at) }
@@ -124,7 +126,7 @@ fn flow_order(sections: [Section], links: [Links]) -> List<Int> {
   }
 }
 
-fn role(section: Section, periods: Periods) -> Role {
+fn role(section: Section, calendar: Calendar) -> Role {
   match section.kind {
     :supplier => :supplier
     :process => :process(values.seconds(required(section, :work)))
@@ -132,7 +134,7 @@ fn role(section: Section, periods: Periods) -> Role {
       detail = required(section, :count)
       :stock(values.number(detail.value, detail))
     }
-    :customer => :customer(values.daily_demand(required(section, :demand), periods))
+    :customer => :customer(values.daily_demand(required(section, :demand), calendar))
     :planner | :preamble => panic("only a section that handles material becomes a stage")
   }
 }

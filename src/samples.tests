@@ -1,5 +1,6 @@
 // Generated factories, for the tests of several modules.
 import random
+import ./factory { Period }
 
 pub type Small = Int where 0 <= it <= 11
 
@@ -73,7 +74,6 @@ pub fn items(samples: [Sample]) -> List<Item> {
 pub type DayHours = u8 where 1 <= it <= 24
 pub type WeekDays = u8 where 1 <= it <= 7
 pub type MonthDays = u8 where 1 <= it <= 31
-pub type Period = day | week | month
 
 // What a description has besides its items: a calendar, the period that its demand is given for,
 // and a seed for the order of its sections.

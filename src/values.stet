@@ -1,20 +1,17 @@
 // Reads the numbers in a description, with their units, and checks their ranges.
-import ./factory { Calendar }
+import ./factory { Calendar, Period }
 import ./fraction { Fraction, Positive, whole }
 import ./outline { Detail, Section }
 
 // The working time that a description gets if it doesn't give its own.
 const usual_day_hours = 8
 const usual_week_days = 5
-const usual_month_days = 20
+const usual_month_weeks = 4
 
-// A month is only used to read the customer's demand, so it's no part of a Calendar.
-pub data Periods { calendar: Calendar, month_days: Positive }
-
-pub fn periods(preamble: Section) -> Periods {
+pub fn read_calendar(preamble: Section) -> Calendar {
   // A month is four of the factory's own weeks, unless the description says otherwise.
   claim if succeeds and preamble.detail(:month) is none {
-    result.month_days.exact().equals(result.calendar.week_days.exact().times(whole(4).exact()))
+    result.month_days.exact().equals(result.week_days.exact().times(whole(4).exact()))
   }
 
   var day_seconds: Positive = whole(usual_day_hours * 3600)
@@ -23,16 +20,19 @@ pub fn periods(preamble: Section) -> Periods {
       else fail detail.mistake("a working day has to be more than 0 and at most 24 h")
   }
 
-  week_days = working_days(preamble.detail(:week), usual_week_days, 7)
-  month_days = working_days(preamble.detail(:month), usual_month_days, 31)
-  Periods { calendar: Calendar { day_seconds, week_days }, month_days }
+  week_days: Positive =
+    working_days(preamble.detail(:week), example: 5, most: 7) else whole(usual_week_days)
+  month_days: Positive = working_days(preamble.detail(:month), example: 20, most: 31)
+    else week_days.times(whole(usual_month_weeks))
+  Calendar { day_seconds, week_days, month_days }
 }
 
-fn working_days(given: read Detail?, usual: u64, most: u64) -> Positive {
-  detail = given else return whole(usual)
+// Returns none if the line isn't given.
+fn working_days(given: read Detail?, example: u64, most: u64) -> Positive? {
+  detail = try given
   (amount, unit) = number_and_unit(detail)
   if unit != "days" and unit != "day" {
-    fail detail.mistake("expected days, as in \"{usual} days\"")
+    fail detail.mistake("expected days, as in \"{example} days\"")
   }
 
   up_to(amount, most) else fail detail.mistake(
@@ -65,14 +65,21 @@ pub fn seconds(detail: Detail) -> Fraction {
   total
 }
 
-// Reads a rate such as "900 per week", and returns it for one working day.
-pub fn daily_demand(detail: Detail, periods: Periods) -> Positive {
+// Reads a rate such as "900 per week".
+pub fn rate(detail: Detail) -> (Fraction, Period) {
   (amount, unit) = number_and_unit(detail)
-  days: Positive = match unit {
-    "per day" => whole(1)
-    "per week" => periods.calendar.week_days
-    "per month" => periods.month_days
-    else => fail detail.mistake("expected a number and then per day, per week or per month")
+  period = Period.all.first_where(period => unit == "per {period.name}")
+    else fail detail.mistake("expected a number and then per day, per week or per month")
+  (amount, period)
+}
+
+// Reads a rate, and returns it for one working day.
+pub fn daily_demand(detail: Detail, calendar: Calendar) -> Positive {
+  (amount, period) = rate(detail)
+  days: Positive = match period {
+    :day => whole(1)
+    :week => calendar.week_days
+    :month => calendar.month_days
   }
 
   Positive.of(amount.over(days))

@@ -1,7 +1,7 @@
 import ./outline { Mistake }
 
 fn given(value: Str) -> Detail { Detail { keyword: :work, value, line: 7 } }
-fn periods_in(preamble: Str) -> Periods { periods(outline.read(preamble).preamble) }
+fn calendar_in(preamble: Str) -> Calendar { read_calendar(outline.read(preamble).preamble) }
 
 test "a time can mix its units" {
   expect seconds(given("90 s")) == whole(90)
@@ -20,21 +20,33 @@ test "a time needs a unit that's known" {
 }
 
 test "the usual calendar has 8 hours a day, 5 days a week and 20 days a month" {
-  calendar = Calendar { day_seconds: whole(28_800), week_days: whole(5) }
-  expect periods_in("") == Periods { calendar, month_days: whole(20) }
+  expect calendar_in("")
+    == Calendar { day_seconds: whole(28_800), week_days: whole(5), month_days: whole(20) }
+}
+
+test "a month follows the week, unless it's given" {
+  expect calendar_in("week 5.5 days").month_days == whole(22)
+  expect calendar_in("week 5.5 days\nmonth 20 days").month_days == whole(20)
+}
+
+test "a week or a month in another unit is shown an example" {
+  expect calendar_in("week 40 h") fails Mistake { message: "expected days, as in \"5 days\"", .. }
+  expect calendar_in("week 7 days\nmonth 4 weeks") fails Mistake {
+    message: "expected days, as in \"20 days\"",
+    ..,
+  }
 }
 
 test "a calendar can be full, but not empty or fuller than that" {
-  calendar = Calendar { day_seconds: whole(86_400), week_days: whole(7) }
-  expect periods_in("day 24 h\nweek 7 days\nmonth 31 days")
-    == Periods { calendar, month_days: whole(31) }
-  expect periods_in(
+  expect calendar_in("day 24 h\nweek 7 days\nmonth 31 days")
+    == Calendar { day_seconds: whole(86_400), week_days: whole(7), month_days: whole(31) }
+  expect calendar_in(
     each("day 0 h", "day 24 h 1 s", "week 0 days", "week 7.5 days", "month 32 days", "week 5")
   ) fails Mistake { line: 1, .. }
 }
 
 test "demand is spread over the working days of its period" {
-  six_days = periods_in("week 6 days\nmonth 25 days")
+  six_days = calendar_in("week 6 days\nmonth 25 days")
   expect daily_demand(given("50 per day"), six_days) == whole(50)
   expect daily_demand(given("100 per week"), six_days) == whole(50).over(whole(3))
   expect daily_demand(given("100 per month"), six_days) == whole(4)
