@@ -141,6 +141,23 @@ test "the map isn't saved over a description that's piped in" with scenarios {
   })
 }
 
+fn not_a_map(name: Str) -> CommandResult {
+  CommandResult { exit_code: 2, stderr: "vsm: \"{name}\" isn't a map, so it was left as it was\n" }
+}
+
+test "the map isn't saved over another description" with scenarios {
+  with_tool(() => {
+    today = "customer Shop\n  demand 2000 per month\nstock Pile\n  count 100\n  feeds Shop\n"
+    future = today.replace("100", "50")
+    scenarios.write_file("today.vsm", today)
+    scenarios.write_file("future.vsm", future)
+    expect run_command("future.vsm -o today.vsm") == not_a_map("today.vsm")
+    expect run_command("-o today.vsm", input: future) == not_a_map("today.vsm")
+    expect read_file("today.vsm") == today
+    expect run_command("today.vsm -o today.svg") == CommandResult {}
+  })
+}
+
 test "a reader that goes away ends the tool with 141" with scenarios {
   with_tool(() => {
     process = start_command("small.vsm")
