@@ -25,6 +25,20 @@ claim before io.save_or_print(_, _) { reader.read returned _ }
 claim never uses files except [files.read, io.save_or_print]
 claim never uses Stdout except [cli.read, cli.report, io.save_or_print]
 
+// The only ordinary file that's ever saved over is an empty one, or one that begins as a map does.
+claim before io.save_or_print(out, _) {
+  if out is some(output) {
+    any io.stat(path) returned found {
+      path == output
+        and if found is some(existing) and existing.kind is :file and existing.size > 0 {
+          every contents: List<u8> {
+            if io.holds(output.display(), contents) { contents.starts_with("<svg") }
+          }
+        }
+    }
+  }
+}
+
 fn read_description(options: Options) -> List<u8> {
   bytes = io.reader_or_stdin(options.file?.path()).read_all()
   output = options.out?.path() else return bytes

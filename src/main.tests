@@ -1,6 +1,8 @@
 // These tests run the real main on a simulated machine.
+import file_details
 import tasks
 import server/scenarios { CommandResult, read_file, run_command, start_command }
+import ./samples { Sample, Variation }
 
 const chair: [u8] = embed "../examples/chair.vsm"
 
@@ -155,6 +157,75 @@ test "the map isn't saved over another description" with scenarios {
     expect run_command("-o today.vsm", input: future) == not_a_map("today.vsm")
     expect read_file("today.vsm") == today
     expect run_command("today.vsm -o today.svg") == CommandResult {}
+  })
+}
+
+// How a file might begin, with the near misses.
+const openings: List<Text> = [
+  "",
+  "<svg",
+  "<sv",
+  "<SVG",
+  " <svg",
+  "\u{FEFF}<svg",
+  "# <svg",
+  "<?xml version='1.0'?><svg",
+]
+
+test "only an empty file, or one that begins as a map does, is replaced" (rest: List<u8>)
+    with scenarios {
+  contents = concat([each(openings), rest])
+  with_tool(() => {
+    scenarios.write_file("old", contents)
+    result = run_command("small.vsm -o old")
+    if contents.is_empty() or contents.starts_with("<svg") {
+      expect result == CommandResult {} and read_file("old") == run_command("small.vsm").stdout
+    } else {
+      expect result == not_a_map("old") and scenarios.read_file_bytes("old") == contents
+    }
+  })
+}
+
+test "any description is left alone, and any map can be replaced" (
+  drawn: List<Sample>,
+  variation: Variation,
+) with scenarios {
+  description = samples.describe(samples.items(drawn), variation)
+  with_tool(() => {
+    scenarios.write_file("today.vsm", description)
+    expect run_command("small.vsm -o today.vsm") == not_a_map("today.vsm")
+    expect read_file("today.vsm") == description
+
+    expect run_command("today.vsm -o map.svg").exit_code == 0
+    expect run_command("small.vsm -o map.svg") == CommandResult {}
+    expect read_file("map.svg") == run_command("small.vsm").stdout
+  })
+}
+
+test "no description begins as a map does" (rest: Text) {
+  expect reader.read("<svg{rest}\n{small}") fails Mistake { line: 1, .. }
+}
+
+test "a file that isn't a map is reported before a mistake in the description" with scenarios {
+  with_tool(() => {
+    scenarios.write_file("latin1.vsm", [0xE9])
+    expect run_command("{each("-", "latin1.vsm")} -o small.vsm", input: "stock Legs")
+      == not_a_map("small.vsm")
+  })
+}
+
+test "a file that can't be read is left alone" with scenarios {
+  contents = each("<svg old", "some notes")
+  with_tool(() => {
+    scenarios.write_file("old", contents)
+    file_details.chmod("old", 0o200)
+    expect run_command("-o old", input: each(small, "stock Legs")) == CommandResult {
+      exit_code: 3,
+      stderr: "vsm: couldn't write the map: \"old\": access is denied\n",
+    }
+
+    file_details.chmod("old", 0o600)
+    expect read_file("old") == contents
   })
 }
 

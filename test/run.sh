@@ -48,16 +48,26 @@ by_pipe_as_file() { cat stools.vsm | "$PROGRAM" /dev/stdin "$@"; }
 by_descriptor() { cat stools.vsm | "$PROGRAM" /dev/fd/3 "$@" 3<&0 < /dev/null; }
 by_named_pipe() { timeout 20 cp stools.vsm fifo & "$PROGRAM" fifo "$@"; }
 
-# However it arrives, the map replaces an old map, and never the description under any name.
+# However it arrives, the map replaces an old map, and never a description under any name.
 cp stools.vsm original.vsm
 ln -s stools.vsm link.vsm
 ln stools.vsm hard.vsm
+sed s/450/900/ original.vsm > other.vsm
+ln -s other.vsm other_link.svg
+ln other.vsm other_hard.svg
 mkfifo fifo
 for way in name link redirect dash pipe redirect_as_file pipe_as_file descriptor named_pipe; do
   for map in stools.vsm link.vsm hard.vsm; do
     expect_exit 2 "by_$way" -o "$map"
     expect_text err 'would overwrite its description'
     diff original.vsm "$map"
+  done
+
+  for map in other.vsm other_link.svg other_hard.svg; do
+    expect_exit 2 "by_$way" -o "$map"
+    expect_text err "\"$map\" isn't a map"
+    diff /dev/null out
+    sed s/450/900/ original.vsm | diff - "$map"
   done
 
   echo old > map.svg
@@ -68,6 +78,28 @@ done
 expect_exit 0 "$PROGRAM" -o stools.svg < stools.vsm
 cat stools.vsm | expect_exit 0 "$PROGRAM"
 diff stools.svg out
+
+# A link goes by its file, which may be a map, an empty file or one that isn't there yet.
+echo '<svg old' > old.svg
+: > empty.svg
+for map in old.svg empty.svg new.svg; do
+  ln -s "$map" "link_$map"
+  expect_exit 0 by_name -o "link_$map"
+  diff stools.svg "$map"
+done
+
+# Devices and pipes are written without being read.
+expect_exit 0 by_name -o /dev/null
+for map in - /dev/stdout; do
+  expect_exit 0 by_name -o "$map"
+  diff stools.svg out
+  by_name -o "$map" 2> err | diff stools.svg -
+done
+
+timeout 20 cat fifo > piped.svg &
+expect_exit 0 by_name -o fifo
+wait
+diff stools.svg piped.svg
 
 # A path that can't even be looked at is a map that can't be written.
 ln -s loop.svg loop.svg
