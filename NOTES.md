@@ -10,8 +10,9 @@
 - **Are days calendar days?** Here they're working days, and "three weeks" is three working weeks.
 - **Is `work 3 min 30 min` a mistake?** Here it's 33 min. Refusing a unit that's given twice would
   catch the slip for `30 s`.
-- **Should `-o` refuse any file that isn't a map?** Here it refuses only the description as it was
-  read. So `sed s/a/b/ f | vsm -o f` replaces f, and so does naming another description by mistake.
+- **Is `-o /dev/stdout` a device or a link?** Here it's a link, and goes by where standard output
+  leads. So `vsm a -o /dev/stdout >> b` is refused if b holds anything but a map, since b may be a
+  description. `-o -` never looks.
 
 ## Rules that must always hold
 1. The demand for a part is exactly what its users need: their demand times the quantity in each,
@@ -27,6 +28,7 @@
 7. A description with a mistake gets a message that says where, and never a misleading map.
 8. With no `month` line, a month's demand in stock waits exactly four working weeks, whatever the
    week's length.
+9. Saving a map never changes a file that holds a description.
 
 ## Other rules
 - A stage needs everything that feeds it. If two presses each fill half of one pile, each
@@ -51,5 +53,7 @@
   exact demand.
 - Planners have five colors, so a sixth repeats the first. Orders from processes, piles and
   suppliers all share one color.
-- The map is never saved over its own description, and a run that fails leaves an old map alone.
-  Any file with just the same contents counts as the description.
+- Saving over the description itself is refused with its own message, in place of "isn't a map".
+  Any file with just the same contents counts as the description. Both refusals come before a
+  mistake in the description, and after a failure to read it.
+- A run that fails leaves an old map alone.

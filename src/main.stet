@@ -9,6 +9,9 @@ import ./flags
 import ./outline { Mistake }
 import ./reader
 
+// Every map begins with this, and no description can.
+const map_opening = "<svg"
+
 // Draws a factory's value stream map as SVG. With no FILE, it reads standard input.
 data Options {
   file: cli.FileOrDash?,
@@ -39,18 +42,15 @@ claim before io.save_or_print(out, _) {
   }
 }
 
-fn read_description(options: Options) -> List<u8> {
-  bytes = io.reader_or_stdin(options.file?.path()).read_all()
-  output = options.out?.path() else return bytes
-  would_overwrite = is_description(output, options, bytes) catch e {
-    fail Failure.write_failed("couldn't write the map: {e}")
-  }
-
-  if would_overwrite {
+// Fails if saving the map there would destroy something that isn't an old map.
+fn check_output(output: Path, options: Options, bytes: [u8]) {
+  if is_description(output, options, bytes) {
     fail Failure.cannot_start("the map would overwrite its description")
   }
 
-  bytes
+  if not may_replace(output) {
+    fail Failure.cannot_start("\"{output}\" isn't a map, so it was left as it was")
+  }
 }
 
 // Any input may be a pipe, which hides the file that it came from, so this goes by contents too.
@@ -60,8 +60,24 @@ fn is_description(output: Path, options: Options, bytes: [u8]) -> Bool {
   existing.kind is :file and 0 < existing.size == bytes.size and io.read(output) == bytes
 }
 
+// A device or a pipe isn't read, since that could wait or take another program's input.
+fn may_replace(output: Path) -> Bool {
+  existing = io.stat(output) else return true
+  if existing.kind is not :file or existing.size == 0 { return true }
+  io.open(output).read_exact(0, map_opening.size) == map_opening.bytes
+}
+
 fn run(options: Options) {
-  bytes = read_description(options) catch io.Error(e) { fail Failure.cannot_start("{e}") }
+  bytes = io.reader_or_stdin(options.file?.path()).read_all() catch e {
+    fail Failure.cannot_start("{e}")
+  }
+
+  if options.out?.path() is some(output) {
+    check_output(output, options, bytes) catch io.Error(e) {
+      fail Failure.write_failed("couldn't write the map: {e}")
+    }
+  }
+
   factory = reader.read(outline.decode(bytes)) catch Mistake { line, message } {
     fail Failure.mistaken(if line is some(number) { "line {number}: {message}" } else { message })
   }

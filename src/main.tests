@@ -79,10 +79,10 @@ test "a name can't put control codes in a warning or in the map" with scenarios 
 
 test "a mistake is reported with its line, and leaves the old map alone" with scenarios {
   with_tool(() => {
-    scenarios.write_file("map.svg", "old")
+    scenarios.write_file("map.svg", "<svg old")
     expect run_command("-o map.svg", input: small.replace("feeds Shop", "feeds Shp"))
       == CommandResult { exit_code: 1, stderr: "vsm: line 5: nothing is named \"Shp\"\n" }
-    expect read_file("map.svg") == "old"
+    expect read_file("map.svg") == "<svg old"
     expect run_command("") == CommandResult { exit_code: 1, stderr: "vsm: there's no customer\n" }
 
     latin1 = concat([small, "\nplanner Caf", [0xE9], "\n"])
@@ -108,7 +108,7 @@ test "a stray byte is reported with its line, wherever it is" (position: u16, st
 
 test "a crash or a failing disk leaves the old map or the new one" with scenarios {
   with_tool(() => {
-    scenarios.write_file("map.svg", "old")
+    scenarios.write_file("map.svg", "<svg old")
     scenarios.check_all_or_nothing("small.vsm -o map.svg")
   })
 }
@@ -136,8 +136,8 @@ test "the map isn't saved over a description that's piped in" with scenarios {
     scenarios.write_file("copy.vsm", small)
     expect run_command("small.vsm -o copy.vsm").exit_code == 2 and read_file("copy.vsm") == small
 
-    // Another file of the same size is just an old map.
-    scenarios.write_file("map.svg", "x".repeat(small.size))
+    // An old map may happen to have the same size.
+    scenarios.write_file("map.svg", "<svg".pad_end(small.size))
     expect run_command("-o map.svg", input: small) == CommandResult {}
     expect read_file("map.svg") == run_command("small.vsm").stdout
   })

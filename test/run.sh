@@ -70,7 +70,7 @@ for way in name link redirect dash pipe redirect_as_file pipe_as_file descriptor
     sed s/450/900/ original.vsm | diff - "$map"
   done
 
-  echo old > map.svg
+  echo '<svg old' > map.svg
   expect_exit 0 "by_$way" -o map.svg
   diff stools.svg map.svg
 done
