@@ -92,6 +92,29 @@ test "a mistake is reported with its line, and leaves the old map alone" with sc
   })
 }
 
+// A factory whose one process has its work on line 4.
+fn cutting(work: Str) -> Text {
+  "customer Shop\n  demand 100 per day\nprocess Cut\n  work {work}\n  feeds Shop\n  told by Shop\n"
+}
+
+test "a time that gives a unit twice is a mistake" with scenarios {
+  with_tool(() => {
+    expect run_command("", input: cutting("3 min 30 min"))
+      == CommandResult { exit_code: 1, stderr: "vsm: line 4: the unit \"min\" is given twice\n" }
+    expect run_command("-o map.svg", input: "day 7 h 1 hour\n{cutting("1 min")}")
+      == CommandResult { exit_code: 1, stderr: "vsm: line 1: the unit \"h\" is given twice\n" }
+    expect read_file("map.svg") is none
+  })
+}
+
+test "different units may come in any order, and any size" with scenarios {
+  with_tool(() => {
+    scenarios.write_file("map.svg", "")
+    expect run_command("-o map.svg", input: cutting("30 s 90 min")) == CommandResult {}
+    expect read_file("map.svg") is some(map) and map.contains(">1 h 30 min 30 s of work takes ")
+  })
+}
+
 type HighByte = u8 where it >= 0x80
 
 test "a stray byte is reported with its line, wherever it is" (position: u16, stray: HighByte)
