@@ -15,6 +15,34 @@ test "each unit can be spelled out" {
   expect seconds(given("1 hour 2 hours")) == whole(10_800)
 }
 
+table Spelling | scale: u64 {
+  s            | 1
+  sec          | 1
+  second       | 1
+  seconds      | 1
+  min          | 60
+  minute       | 60
+  minutes      | 60
+  h            | 3600
+  hour         | 3600
+  hours        | 3600
+}
+
+data Term { amount: u8, unit: Spelling }
+
+test "a time is the sum of its terms, unless two of them have the same unit" (drawn: List<Term>) {
+  // Every start of the list is tried, since a long one always repeats a unit.
+  for size in 1..=drawn.size {
+    terms = drawn[..size]
+    time = given(terms.map(term => "{term.amount} {term.unit.name}").join(" "))
+    if Set.of(terms.map(term => term.unit.scale)).size == size {
+      expect seconds(time) == whole(terms.sum(term => u64(term.amount) * term.unit.scale))
+    } else {
+      expect seconds(time) fails Mistake { line: 7, message } and message.ends_with("twice")
+    }
+  }
+}
+
 test "a time needs a unit that's known" {
   expect seconds(given(each("90", "90s", "2 days", "1 h 30", "-1 s"))) fails Mistake { line: 7, .. }
 }
