@@ -8,8 +8,6 @@
 - **Is the work on four legs four times the work on one?** Here it isn't. The timeline follows one
   part through the factory, so quantities multiply demand and leave working time alone.
 - **Are days calendar days?** Here they're working days, and "three weeks" is three working weeks.
-- **Is `work 3 min 30 min` a mistake?** Here it's 33 min. Refusing a unit that's given twice would
-  catch the slip for `30 s`.
 - **Is `-o /dev/stdout` a device or a link?** Here it's a link, and goes by where standard output
   leads. So `vsm a -o /dev/stdout >> b` is refused if b holds anything but a map, since b may be a
   description. `-o -` never looks.

@@ -51,12 +51,17 @@ table seconds_in(unit: Str) -> u64? {
   else                                  => none
 }
 
-// Reads a length of time, such as "90 s" or "7 h 40 min".
+// Reads a length of time, such as "90 s" or "7 h 40 min", which gives each unit at most once.
 pub fn seconds(detail: Detail) -> Fraction {
-  var total = whole(0)
+  var total = whole(0), units_by_scale = Map<u64, Text>()
   for pair in detail.value.words().list().chunks(2) {
     if pair is [digits, unit] and seconds_in(unit) is some(scale) {
       total = total.plus(number(digits, detail).times(whole(scale)))
+      if units_by_scale.get(scale) is some(first) {
+        fail detail.mistake("the unit \"{first}\" is given twice")
+      }
+
+      units_by_scale[scale] = unit
     } else {
       fail detail.mistake("expected a time in s, min or h, such as \"90 s\" or \"7 h 40 min\"")
     }

@@ -10,9 +10,9 @@ test "a time can mix its units" {
 }
 
 test "each unit can be spelled out" {
-  expect seconds(given("1 sec 2 second 4 seconds")) == whole(7)
-  expect seconds(given("1 minute 2 minutes")) == whole(180)
-  expect seconds(given("1 hour 2 hours")) == whole(10_800)
+  expect seconds(given("7 {each("sec", "second", "seconds")}")) == whole(7)
+  expect seconds(given("3 {each("minute", "minutes")}")) == whole(180)
+  expect seconds(given("3 {each("hour", "hours")}")) == whole(10_800)
 }
 
 table Spelling | scale: u64 {
