@@ -1,13 +1,6 @@
 # Notes
 
 ## Open questions
-- **What counts as competing instructions?** Here, it's being told what to make by two or more
-  senders. Only a process's own senders count, so one that's told by a planner whom nobody tells
-  isn't flagged. Nor are two processes that only tell each other. Should an instruction count only
-  if it leads back to the customer?
-- **Is the work on four legs four times the work on one?** Here it isn't. The timeline follows one
-  part through the factory, so quantities multiply demand and leave working time alone.
-- **Are days calendar days?** Here they're working days, and "three weeks" is three working weeks.
 - **Is `-o /dev/stdout` a device or a link?** Here it's a link, and goes by where standard output
   leads. So `vsm a -o /dev/stdout >> b` is refused if b holds anything but a map, since b may be a
   description. `-o -` never looks.
@@ -29,6 +22,12 @@
 9. Saving a map never changes a file that holds a description.
 
 ## Other rules
+- Only a process's own senders count for its flag. An instruction needn't lead back to the customer,
+  since planning to a forecast is common. So a process that's told by a planner whom nobody tells
+  isn't flagged, and nor are two processes that only tell each other.
+- Quantities multiply demand and not working time. The timeline follows one part through the
+  factory, so it shows the work on one leg, and not on four.
+- Days and weeks are working ones, so "three weeks" is three working weeks.
 - A stage needs everything that feeds it. If two presses each fill half of one pile, each
   `feeds` it `1/2`.
 - Work is done in working time, so 24 h of it is three days if a day is 8 h.
