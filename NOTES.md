@@ -1,18 +1,19 @@
 # Notes
 
 ## Open questions
-- **Is `-o /dev/stdout` a device or a link?** Here it's a link, and goes by where standard output
-  leads. So `vsm a -o /dev/stdout >> b` is refused if b holds anything but a map, since b may be a
-  description. `-o -` never looks.
+- **Should the table guard against formulas?** A spreadsheet may run a name that starts with `=`,
+  `+`, `-` or `@`. Here such a name is written as it is, since the usual guard, a `'` in front, would
+  change it.
 
 ## Rules that must always hold
-1. The demand for a part is exactly what its users need: their demand times the quantity in each,
-   with nothing rounded on the way.
+1. The demand for a part is exactly what its users need: their starts times the quantity in each,
+   with nothing rounded on the way. A process starts its demand ÷ (1 − scrap).
 2. A stock pile waits as many days as it takes the demand for that part to use it up.
 3. The lead time is the time along one real branch, and no other branch takes longer. Parallel
    branches are never added together.
 4. Every timeline step sits beneath the process or stock pile that it describes.
-5. A process is flagged if nobody tells it what to make, or if several do, and never otherwise.
+5. A process is flagged about its instructions if nobody tells it what to make, or if several do,
+   and never otherwise. It's marked as overloaded just when its load, unrounded, is over 100%.
 6. The map can be read: material moves to the right beneath the flow of orders, no box covers
    another, and no line runs through a box. An order from a planner or the customer moves left or
    down, unless it's between planners who tell each other in a loop.
@@ -20,6 +21,10 @@
 8. With no `month` line, a month's demand in stock waits exactly four working weeks, whatever the
    week's length.
 9. Saving a map never changes a file that holds a description.
+10. Deliveries are limited to exactly the bottleneck's figure: at that demand, unrounded, no process
+    is overloaded, and at any more the bottleneck is.
+11. A description with no `stations`, `uptime`, `scrap` or `changeover` line gets a map and warnings
+    that say nothing of starts, takt, load or a bottleneck.
 
 ## Other rules
 - Only a process's own senders count for its flag. An instruction needn't lead back to the customer,
@@ -31,6 +36,12 @@
 - A stage needs everything that feeds it. If two presses each fill half of one pile, each
   `feeds` it `1/2`.
 - Work is done in working time, so 24 h of it is three days if a day is 8 h.
+- `stations` goes by its value, so `2.0` and `4/2` are 2. A changeover's count needn't be whole, and
+  its time may be 0.
+- A line that gives the default is still shown on its card, and `scrap 0%` shows the starts too.
+- A card gives takt as a time, such as "5 min 20 s". A load just over 100% reads "≈100%" there and
+  100 in the table, and is still overloaded.
+- A process with no `stations` line is never overloaded or the bottleneck, however many it needs.
 - Suppliers and the customer take no time, and have no timeline step.
 - If branches tie for slowest, the one whose start is listed first wins. If they start at the same
   shared part, its first `feeds` line wins.
@@ -53,4 +64,8 @@
 - Saving over the description itself is refused with its own message, in place of "isn't a map".
   Any file with just the same contents counts as the description. Both refusals come before a
   mistake in the description, and after a failure to read it.
-- A run that fails leaves an old map alone.
+- `-o /dev/stdout` is a link, and goes by where standard output leads. So `vsm a -o /dev/stdout >> b`
+  is refused if b holds anything but a map. With `--loads`, the table follows the map there.
+- `--loads -o -` is refused before the description is read.
+- A run that fails leaves an old map alone, unless it's only the table that can't be printed, since
+  the map is saved first.
