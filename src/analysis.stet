@@ -66,7 +66,11 @@ pub fn analyze(factory: Factory) -> Analysis {
 pub spec fn work_along(branch: [Size], stages: [Stage]) -> Ratio {
   first = branch.first() else return Ratio.zero()
   rest = work_along(branch[1..], stages)
-  if stages.get(first)?.role is some(:process(seconds)) { rest.plus(seconds.exact()) } else { rest }
+  if stages.get(first)?.role is some(:process(process)) {
+    rest.plus(process.seconds.exact())
+  } else {
+    rest
+  }
 }
 
 // The days of waiting in a branch's piles.
@@ -95,7 +99,8 @@ fn totals(branch: [Size], stages: [Stage], days: [Fraction]) -> (Fraction, Fract
 
     spec rest = branch[index + 1..]
     match stages[at].role {
-      :process(seconds) => {
+      :process(process) => {
+        seconds = process.seconds
         proof fraction.sum_of_equals(
           work.exact(),
           seconds.exact(),
@@ -125,7 +130,8 @@ fn totals(branch: [Size], stages: [Stage], days: [Fraction]) -> (Fraction, Fract
 pub spec fn is_time_at(role: Role, demand: Positive, calendar: Calendar, days: Fraction) -> Bool {
   match role {
     :stock(count) => days.exact().times(demand.exact()).equals(count.exact())
-    :process(seconds) => days.exact().times(calendar.day_seconds.exact()).equals(seconds.exact())
+    :process(process) =>
+      days.exact().times(calendar.day_seconds.exact()).equals(process.seconds.exact())
     :supplier | :customer(_) => days.exact().top == 0
   }
 }
@@ -135,7 +141,7 @@ fn days_at(role: Role, demand: Positive, calendar: Calendar) -> Fraction {
 
   match role {
     :stock(count) => count.over(demand)
-    :process(seconds) => seconds.over(calendar.day_seconds)
+    :process(process) => process.seconds.over(calendar.day_seconds)
     :supplier | :customer(_) => whole(0)
   }
 }

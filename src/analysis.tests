@@ -23,12 +23,37 @@ test "stock waits by the demand for its own part, and side branches add nothing"
   expect found.lead_time.days == whole(15).plus(whole(10).over(whole(480)))
 }
 
+test "scrap empties a pile sooner, so another branch may become slowest" {
+  (scrap, days) = each(("0%", 10), ("50%", 8))
+  found = analyze(reader.read("""
+    customer Shop
+      demand 10 per day
+    process Cut
+      work 0 s
+      scrap {scrap}
+      feeds Shop
+    stock Tubes
+      count 100
+      feeds Cut
+    stock Manuals
+      count 80
+      feeds Shop
+    """))
+
+  expect found.lead_time.days == whole(u64(days))
+}
+
 // The model walks every way to the customer, in floats, and shares nothing with the program.
 fn model_demand(items: [Item], at: Int) -> F64 {
   if at == 0 { return 6.0 }
   items[at].feeds.sum(
-    ((user, quantity)) => model_demand(items, user) * F64(quantity.top) / F64(quantity.bottom)
+    ((user, quantity)) => model_starts(items, user) * F64(quantity.top) / F64(quantity.bottom)
   )
+}
+
+fn model_starts(items: [Item], at: Int) -> F64 {
+  scrap = items[at].extras.scrap.map(share => F64(share.top) / F64(share.bottom)) else 0.0
+  model_demand(items, at) / (1.0 - scrap)
 }
 
 fn model_days(items: [Item], at: Int) -> F64 {

@@ -1,8 +1,10 @@
 // Decides what's written on the card in each cell, and how much room that takes.
 import ./analysis { Analysis }
-import ./factory { Factory, Instruction, Party }
+import ./demand
+import ./factory { Factory, Instruction, Party, Process }
 import ./figures
 import ./flags { Flag }
+import ./fraction { Fraction }
 import ./grid { Content }
 import ./lettering
 
@@ -58,25 +60,43 @@ pub fn card_for(content: Content, factory: Factory, analysis: Analysis) -> Card 
 
 fn stage_card(at: Size, factory: Factory, analysis: Analysis) -> Card {
   stage = factory.stages[at]
-  demand = "{figures.number(analysis.demands[at])} a day"
+  rate = per_day(analysis.demands[at])
   var card = match stage.role {
-    :process(seconds) => new_card(:process, stage.name, [
-      :figure("Work", figures.clock_time(seconds)),
-      :figure("Demand", demand),
-    ])
+    :process(process) =>
+      new_card(:process, stage.name, given(process) + worked_out(process, at, analysis))
     :stock(count) => new_card(:stock, stage.name, [
       :remark("{figures.number(count)} in stock"),
-      :remark("÷ {demand}"),
+      :remark("÷ {rate}"),
       :result(figures.counted(analysis.days[at], "day")),
     ])
-    :supplier => new_card(:company, stage.name, [:remark("Supplies {demand}")])
-    :customer(_) => new_card(:company, stage.name, [:result("Buys {demand}")])
+    :supplier => new_card(:company, stage.name, [:remark("Supplies {rate}")])
+    :customer(_) => new_card(:company, stage.name, [:result("Buys {rate}")])
   }
 
   card.lines += told_by(stage.instructions, factory)
   card.flag = flags.flag_for(stage)
   card.tooltip += ": exactly {figures.exact(analysis.demands[at])} a day"
   card
+}
+
+fn per_day(parts: Fraction) -> Text { "{figures.number(parts)} a day" }
+
+// What the description says about a process.
+fn given(process: Process) -> List<Line> {
+  var lines: List<Line> = [:figure("Work", figures.clock_time(process.seconds))]
+  if process.scrap is some(scrap) { lines.push(:figure("Scrap", figures.percent(scrap))) }
+  lines
+}
+
+// What follows for it from the customer's demand.
+fn worked_out(process: Process, at: Size, analysis: Analysis) -> List<Line> {
+  good = analysis.demands[at]
+  var lines: List<Line> = [:figure("Demand", per_day(good))]
+  if process.scrap is not none {
+    lines.push(:figure("Starts", per_day(demand.starts(:process(process), good))))
+  }
+
+  lines
 }
 
 fn new_card(shape: Shape, name: Str, take lines: List<Line>) -> Card {

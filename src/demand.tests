@@ -32,6 +32,28 @@ test "demand multiplies through each assembly, and a shared part adds up its use
   expect found["Screws"] == "1400/1"
 }
 
+test "scrap compounds upstream, and leaves a process's own demand alone" {
+  found = demands_in("""
+    customer Shop
+      demand 100 per day
+    process Chair
+      work 1 min
+      scrap 10%
+      feeds Shop
+    process Leg
+      work 1 min
+      scrap 30%
+      feeds Chair: 4
+    stock Screws
+      count 1
+      feeds Leg: 2
+      feeds Shop
+    """)
+
+  expect found["Chair"] == "100/1" and found["Leg"] == "4000/9"
+  expect found["Screws"] == "86300/63"
+}
+
 test "demand stays exact far past a machine's integers" {
   var description = "customer S0\ndemand 1 per day\n"
   for level in 1..=30 {

@@ -192,6 +192,19 @@ test "the header sums up the slowest branch" (drawn: List<Sample>, variation: Va
   expect not exact.plus(whole(1)).is_at_most(whole(u64(split - left)))
 }
 
+// The figures that follow a process's name.
+fn process_words(plain: Model, at: Int) -> Text {
+  extras = plain.items[at].extras
+  var words = " Work {figures.clock_time(plain.seconds_along([at]))}"
+  if extras.scrap is some(scrap) {
+    words += " Scrap {figures.number(whole(100 * scrap.top).over(whole(scrap.bottom)))}%"
+  }
+
+  words += " Demand {figures.number(plain.demand(at))} a day"
+  if extras.scrap is not none { words += " Starts {figures.number(plain.starts(at))} a day" }
+  words
+}
+
 // All that an item's card should say. How it's broken into lines is left open.
 fn expected_words(plain: Model, at: Int) -> Text {
   item = plain.items[at]
@@ -199,7 +212,7 @@ fn expected_words(plain: Model, at: Int) -> Text {
   var words = item.name + match item.kind {
     none => " Buys {demand}"
     some(:supplier) => " Supplies {demand}"
-    some(:process) => " Work {figures.clock_time(plain.seconds_along([at]))} Demand {demand}"
+    some(:process) => process_words(plain, at)
     some(:stock) => " {item.amount} in stock ÷ {demand} {figures.counted(plain.days(at), "day")}"
     some(:planner) => ""
   }

@@ -1,5 +1,5 @@
 // A factory as a planner describes it: what material passes through, and who gives orders.
-import ./fraction { Fraction, Positive }
+import ./fraction { Fraction, Positive, whole }
 
 // How long the factory works. Every day on a map is a working day.
 pub data Calendar { day_seconds: Positive, week_days: Positive, month_days: Positive }
@@ -7,13 +7,19 @@ pub data Calendar { day_seconds: Positive, week_days: Positive, month_days: Posi
 // What the customer's demand is given for.
 pub type Period = day | week | month
 
+// The share of its started parts that a process throws away.
+pub type Scrap = Fraction where not whole(1).is_at_most(it)
+
+// `seconds` is the work on one part. The rest are none if the description doesn't give them.
+pub data Process { seconds: Fraction, scrap: Scrap? = none }
+
 pub type Role =
   | supplier
-  | process(seconds: Fraction)  // the work on one part
+  | process(Process)
   | stock(count: Fraction)
   | customer(daily_demand: Positive)
 
-// Each part that the stage `user` makes, holds or buys takes `quantity` parts from this stage.
+// Each part that the stage `user` starts, holds or buys takes `quantity` parts from this stage.
 pub data Feed { user: Size, quantity: Positive }
 
 // Someone who gives or takes orders, by position in the factory's stages or planners.

@@ -1,7 +1,7 @@
 // Writes fractions for people. This is the only place where anything is rounded, and a figure that
 // was rounded says so.
 import big { Nat }
-import ./fraction { Fraction }
+import ./fraction { Fraction, whole }
 
 // The decimals that a quantity can have before it's clearer as a fraction.
 const max_exact_places = 6
@@ -74,6 +74,8 @@ fn Rounded.noun(self, unit: Str) -> Text {
 }
 
 pub fn number(value: Fraction) -> Text { round_to_show(value).marked() }
+
+pub fn percent(share: Fraction) -> Text { "{number(share.times(whole(100)))}%" }
 
 // Writes a number with no rounding, as 0.125 or 1/3.
 pub fn exact(value: Fraction) -> Text {

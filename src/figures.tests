@@ -1,5 +1,3 @@
-import ./fraction { whole }
-
 fn of(text: Str) -> Fraction {
   fraction.parse(text) else panic("the test's number is well formed")
 }

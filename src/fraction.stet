@@ -74,6 +74,14 @@ pub fn Fraction.plus(self, other: Fraction) -> Fraction {
   in_lowest_terms(@top.mul(other.bottom).add(other.top.mul(@bottom)), @bottom.mul(other.bottom))
 }
 
+pub fn Fraction.minus(self, other: Fraction) -> Fraction {
+  require other.is_at_most(self)
+  claim result.exact().plus(other.exact()).equals(@exact())
+
+  top = @top.mul(other.bottom).checked_sub(other.top.mul(@bottom)) else panic("other is no larger")
+  in_lowest_terms(top, @bottom.mul(other.bottom))
+}
+
 pub fn Fraction.times(self, other: Fraction) -> Fraction {
   claim result.exact().equals(@exact().times(other.exact()))
 

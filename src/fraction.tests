@@ -17,6 +17,7 @@ test "thirds add up to one" {
   third = number("1/3")
   expect third.plus(third).plus(third) == whole(1)
   expect third.times(whole(3)) == whole(1)
+  expect whole(1).minus(third) == number("2/3") and third.minus(third) == whole(0)
 }
 
 test "a product can outgrow a machine's integers" {

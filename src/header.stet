@@ -23,7 +23,7 @@ pub fn summarize(factory: Factory, figured: Analysis) -> Header {
 
   var sentences = List<Text>()
   if work_share is some(share) {
-    sentences.push("Work is {figures.number(share.times(whole(100)))}% of the lead time.")
+    sentences.push("Work is {figures.percent(share)} of the lead time.")
   }
 
   if longest_wait(factory, figured) is some(at) {

@@ -46,8 +46,8 @@ fn draw_step(step: Step, factory: Factory, figured: Analysis) -> Html {
 
   stage = factory.stages[step.stage]
   middle = (step.left + step.right) / 2
-  (label, baseline, line_color, text_color) = if stage.role is :process(seconds) {
-    (figures.clock_time(seconds), step.y + 22, work_color, work_color)
+  (label, baseline, line_color, text_color) = if stage.role is :process(process) {
+    (figures.clock_time(process.seconds), step.y + 22, work_color, work_color)
   } else {
     (figures.counted(figured.days[step.stage], "day"), step.y - 11, wait_color, wait_ink)
   }

@@ -11,10 +11,15 @@ pub fn Model.demand(self, at: Int) -> Positive {
   var total = whole(0)
   for (user, quantity) in @items[at].feeds {
     total =
-      total.plus(@demand(user).times(whole(u64(quantity.top))).over(whole(u64(quantity.bottom))))
+      total.plus(@starts(user).times(whole(u64(quantity.top))).over(whole(u64(quantity.bottom))))
   }
 
   total
+}
+
+pub fn Model.starts(self, at: Int) -> Positive {
+  scrap = @items[at].extras.scrap else return @demand(at)
+  @demand(at).times(whole(scrap.bottom)).over(whole(scrap.bottom - scrap.top))
 }
 
 pub fn Model.days(self, at: Int) -> Fraction {

@@ -12,7 +12,7 @@ pub table Kind | keywords: List<Keyword> {
   customer     | [:demand]
   planner      | [:told_by]
   supplier     | [:feeds, :told_by]
-  process      | [:work, :feeds, :told_by]
+  process      | [:work, :scrap, :feeds, :told_by]
   stock        | [:count, :feeds]
 }
 
@@ -23,6 +23,7 @@ pub table Keyword | spelling: Str | may_repeat: Bool {
   month           | "month"       | false
   demand          | "demand"      | false
   work            | "work"        | false
+  scrap           | "scrap"       | false
   count           | "count"       | false
   feeds           | "feeds"       | true
   told_by         | "told by"     | true

@@ -1,7 +1,7 @@
 // Turns a description into a Factory, by following its names and putting its stages in flow order.
 import graph
 import unicode
-import ./factory { Calendar, Factory, Feed, Instruction, Party, Planner, Role, Stage }
+import ./factory { Calendar, Factory, Feed, Instruction, Party, Planner, Process, Role, Stage }
 import ./fraction { Positive, whole }
 import ./outline { Detail, Keyword, Mistake, Section }
 import ./values
@@ -129,13 +129,20 @@ fn flow_order(sections: [Section], links: [Links]) -> List<Int> {
 fn role(section: Section, calendar: Calendar) -> Role {
   match section.kind {
     :supplier => :supplier
-    :process => :process(values.seconds(required(section, :work)))
+    :process => :process(process(section))
     :stock => {
       detail = required(section, :count)
       :stock(values.number(detail.value, detail))
     }
     :customer => :customer(values.daily_demand(required(section, :demand), calendar))
     :planner | :preamble => panic("only a section that handles material becomes a stage")
+  }
+}
+
+fn process(section: Section) -> Process {
+  Process {
+    seconds: values.seconds(required(section, :work)),
+    scrap: section.detail(:scrap).map(detail => values.scrap(detail)),
   }
 }
 

@@ -25,7 +25,7 @@ test "names are followed in any order and any case" {
   expect found.title == "Stools"
   expect found.stages.map(stage => stage.name) == ["Shop", "Weld", "Legs"]
   expect found.stages.map(stage => stage.role)
-    == [:customer(whole(10)), :process(whole(120)), :stock(whole(300))]
+    == [:customer(whole(10)), :process(Process { seconds: whole(120) }), :stock(whole(300))]
   expect found.stages[1].feeds == [Feed { user: 0, quantity: whole(1) }]
   expect found.stages[2].feeds == [Feed { user: 1, quantity: whole(3) }]
   expect found.planners == [Planner { name: "Office", instructions: [] }]

@@ -12,6 +12,17 @@ pub data Sample {
   quantity: Quantity,
   second_user: Small?,
   senders: (Small?, Small?, Small?),
+  extras: Extras,
+}
+
+// The lines that a process may leave out.
+pub data Extras { scrap: ScrapShare? = none }
+
+pub table ScrapShare | text: Str | top: u64 | bottom: u64 {
+  nothing            | "0%"      | 0        | 1
+  eighth             | "12.5 %"  | 1        | 8
+  third              | "100/3%"  | 1        | 3
+  half               | "50%"     | 1        | 2
 }
 
 pub type SampleKind = process | stock | supplier | planner
@@ -31,6 +42,7 @@ pub data Item {
   amount: Int = 0,
   feeds: List<(Int, Quantity)> = [],
   senders: List<Int> = [],
+  extras: Extras = Extras {},
 }
 
 pub fn items(samples: [Sample]) -> List<Item> {
@@ -56,6 +68,7 @@ pub fn items(samples: [Sample]) -> List<Item> {
       }
     }
 
+    if sample.kind is :process { item.extras = sample.extras }
     if sample.kind is :process | :stock { users.push(at) }
     found.push(item)
   }
@@ -109,6 +122,7 @@ pub fn describe(factory: [Item], variation: Variation = Variation {}) -> Text {
     text += "{item.kind?.name else "customer"} {item.name}\n"
     if item.kind is none { text += "demand {ordered} per {period.name}\n" }
     if item.kind == :process { text += "work {item.amount} h\n" }
+    if item.extras.scrap is some(scrap) { text += "scrap {scrap.text}\n" }
     if item.kind == :stock { text += "count {item.amount}\n" }
     for (user, quantity) in item.feeds { text += "feeds {factory[user].name}: {quantity.text}\n" }
     for sender in item.senders { text += "told by {factory[sender].name}: list\n" }

@@ -1,5 +1,5 @@
 // Reads the numbers in a description, with their units, and checks their ranges.
-import ./factory { Calendar, Period }
+import ./factory { Calendar, Period, Scrap }
 import ./fraction { Fraction, Positive, whole }
 import ./outline { Detail, Section }
 
@@ -89,6 +89,17 @@ pub fn daily_demand(detail: Detail, calendar: Calendar) -> Positive {
 
   Positive.of(amount.over(days))
     else fail detail.mistake("demand has to be more than 0, or stock would wait forever")
+}
+
+pub fn scrap(detail: Detail) -> Scrap {
+  Scrap.of(percentage(detail)) else fail detail.mistake("scrap has to be less than 100%")
+}
+
+// Reads "85%" or "85 %", and returns it as a share of 1.
+fn percentage(detail: Detail) -> Fraction {
+  digits = detail.value.strip_suffix("%")
+    else fail detail.mistake("expected a percentage, which is a number and then %")
+  number(digits.trim_end(), detail).over(whole(100))
 }
 
 pub fn quantity(digits: Str, detail: Detail) -> Positive {

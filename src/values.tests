@@ -80,3 +80,16 @@ test "demand is spread over the working days of its period" {
   expect daily_demand(given("100 per month"), six_days) == whole(4)
   expect daily_demand(given(each("0 per day", "50", "50 per year")), six_days) fails Mistake { .. }
 }
+
+test "a percentage is any number and then %, with or without a space" {
+  expect scrap(given(each("12.5%", "12.5 %", "25/2%"))) == whole(1).over(whole(8))
+  expect scrap(
+    given(each("5", "0.05", "%", "%5", "5%%", "5 % each", "1 5%", "-5%", "5 percent"))
+  ) fails Mistake { line: 7, .. }
+}
+
+test "scrap is from 0% to less than 100%" {
+  expect scrap(given("0%")) == whole(0)
+  expect scrap(given("99.999%")) == whole(99_999).over(whole(100_000))
+  expect scrap(given(each("100%", "100.001%"))) fails Mistake { line: 7, .. }
+}

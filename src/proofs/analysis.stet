@@ -26,7 +26,7 @@ proof fn totals_fill_branch(
   prove lead_time.days_along(branch, days) == here.plus(total)
   match stages[first].role {
     :stock(_) => more_waiting(waiting, work, total, day, here)
-    :process(seconds) => more_work(waiting, work, total, day, here, seconds.exact())
+    :process(process) => more_work(waiting, work, total, day, here, process.seconds.exact())
     :supplier | :customer(_) => more_work(waiting, work, total, day, here, Ratio.zero())
   }
 }
