@@ -84,7 +84,14 @@ fn per_day(parts: Fraction) -> Text { "{figures.number(parts)} a day" }
 // What the description says about a process.
 fn given(process: Process) -> List<Line> {
   var lines: List<Line> = [:figure("Work", figures.clock_time(process.seconds))]
+  if process.stations is some(count) { lines.push(:figure("Stations", figures.number(count))) }
+  if process.uptime is some(uptime) { lines.push(:figure("Uptime", figures.percent(uptime))) }
   if process.scrap is some(scrap) { lines.push(:figure("Scrap", figures.percent(scrap))) }
+  if process.changeover is some(changeover) {
+    time = figures.clock_time(changeover.seconds)
+    lines.push(:figure("Changeover", "{time} every {figures.number(changeover.parts)}"))
+  }
+
   lines
 }
 

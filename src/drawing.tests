@@ -196,8 +196,17 @@ test "the header sums up the slowest branch" (drawn: List<Sample>, variation: Va
 fn process_words(plain: Model, at: Int) -> Text {
   extras = plain.items[at].extras
   var words = " Work {figures.clock_time(plain.seconds_along([at]))}"
+  if extras.stations is some(count) { words += " Stations {count}" }
+  if extras.uptime is some(uptime) {
+    words += " Uptime {figures.number(whole(100 * uptime.top).over(whole(uptime.bottom)))}%"
+  }
+
   if extras.scrap is some(scrap) {
     words += " Scrap {figures.number(whole(100 * scrap.top).over(whole(scrap.bottom)))}%"
+  }
+
+  if extras.changeover is some(batch) {
+    words += " Changeover {figures.clock_time(whole(u64(batch.hours) * 3600))} every {batch.parts}"
   }
 
   words += " Demand {figures.number(plain.demand(at))} a day"

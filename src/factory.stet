@@ -7,11 +7,26 @@ pub data Calendar { day_seconds: Positive, week_days: Positive, month_days: Posi
 // What the customer's demand is given for.
 pub type Period = day | week | month
 
+// How many parts a process works on at once.
+pub type Stations = Positive where it.is_whole()
+
+// The share of the day that a station runs.
+pub type Uptime = Positive where it.is_at_most(whole(1))
+
 // The share of its started parts that a process throws away.
 pub type Scrap = Fraction where not whole(1).is_at_most(it)
 
+// One station loses `seconds` for every so many `parts` that are started.
+pub data Changeover { seconds: Fraction, parts: Positive }
+
 // `seconds` is the work on one part. The rest are none if the description doesn't give them.
-pub data Process { seconds: Fraction, scrap: Scrap? = none }
+pub data Process {
+  seconds: Fraction,
+  stations: Stations? = none,
+  uptime: Uptime? = none,
+  scrap: Scrap? = none,
+  changeover: Changeover? = none,
+}
 
 pub type Role =
   | supplier

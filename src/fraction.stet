@@ -62,6 +62,8 @@ pub fn Fraction.is_zero(self) -> Bool {
   @top.is_zero()
 }
 
+pub fn Fraction.is_whole(self) -> Bool { @bottom == Nat.from_u64(1) }
+
 pub fn Fraction.is_at_most(self, other: Fraction) -> Bool {
   claim result == @exact().is_at_most(other.exact())
 

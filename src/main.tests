@@ -115,6 +115,21 @@ test "different units may come in any order, and any size" with scenarios {
   })
 }
 
+test "a share or a number of stations that can't be is a mistake" with scenarios {
+  (lines, message) = each(
+    ("scrap 100%", "line 7: scrap has to be less than 100%"),
+    ("stations 2\nuptime 0.85", "line 8: expected a percentage, which is a number and then %"),
+    (
+      "changeover 30 min every 400\nstations 1.5",
+      "line 8: stations has to be a whole number of at least 1",
+    ),
+  )
+  with_tool(() => {
+    expect run_command("", input: "{cutting("1 min")}{lines}\n")
+      == CommandResult { exit_code: 1, stderr: "vsm: {message}\n" }
+  })
+}
+
 type HighByte = u8 where it >= 0x80
 
 test "a stray byte is reported with its line, wherever it is" (position: u16, stray: HighByte)

@@ -12,7 +12,7 @@ pub table Kind | keywords: List<Keyword> {
   customer     | [:demand]
   planner      | [:told_by]
   supplier     | [:feeds, :told_by]
-  process      | [:work, :scrap, :feeds, :told_by]
+  process      | [:work, :stations, :uptime, :scrap, :changeover, :feeds, :told_by]
   stock        | [:count, :feeds]
 }
 
@@ -23,7 +23,10 @@ pub table Keyword | spelling: Str | may_repeat: Bool {
   month           | "month"       | false
   demand          | "demand"      | false
   work            | "work"        | false
+  stations        | "stations"    | false
+  uptime          | "uptime"      | false
   scrap           | "scrap"       | false
+  changeover      | "changeover"  | false
   count           | "count"       | false
   feeds           | "feeds"       | true
   told_by         | "told by"     | true

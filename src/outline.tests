@@ -65,5 +65,6 @@ test "a line that's malformed or out of place is refused" {
     == "2: \"told by\" belongs under a planner or a supplier or a process"
   expect mistake_in("stock a\ncounts 5")
     == "2: a line can't start with \"counts\". Use one of: customer, planner, supplier, process, "
-      + "stock, title, day, week, month, demand, work, scrap, count, feeds, told by"
+      + "stock, title, day, week, month, demand, work, stations, uptime, scrap, changeover, "
+      + "count, feeds, told by"
 }

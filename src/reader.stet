@@ -142,7 +142,10 @@ fn role(section: Section, calendar: Calendar) -> Role {
 fn process(section: Section) -> Process {
   Process {
     seconds: values.seconds(required(section, :work)),
+    stations: section.detail(:stations).map(detail => values.stations(detail)),
+    uptime: section.detail(:uptime).map(detail => values.uptime(detail)),
     scrap: section.detail(:scrap).map(detail => values.scrap(detail)),
+    changeover: section.detail(:changeover).map(detail => values.changeover(detail)),
   }
 }
 

@@ -79,6 +79,12 @@ test "a demand or a count that isn't a number is refused, and so is no demand" {
     == "4: expected a number such as 4600, 1.5 or 1/3, and found \"4,500\""
 }
 
+test "only a process has stations, uptime, scrap or a changeover" {
+  line = each("stations 2", "uptime 85%", "scrap 5%", "changeover 30 min every 400")
+  expect mistake_in("{shop}stock A\ncount 1\nfeeds Shop\n{line}")
+    == "6: \"{line.cut(' ').0}\" belongs under a process"
+}
+
 test "a word that the program uses for itself opens no section" {
   expect mistake_in("{shop}preamble A").starts_with("3: a line can't start with \"preamble\"")
 }

@@ -16,7 +16,24 @@ pub data Sample {
 }
 
 // The lines that a process may leave out.
-pub data Extras { scrap: ScrapShare? = none }
+pub data Extras {
+  stations: StationCount? = none,
+  uptime: UptimeShare? = none,
+  scrap: ScrapShare? = none,
+  changeover: Batch? = none,
+}
+
+pub type StationCount = u8 where 1 <= it <= 12
+
+// A changeover takes `hours` for every so many `parts`.
+pub data Batch { hours: Small, parts: BatchSize }
+pub type BatchSize = u8 where 1 <= it <= 12
+
+pub table UptimeShare | text: Str | top: u64 | bottom: u64 {
+  full                | "100%"    | 1        | 1
+  two_thirds          | "200/3 %" | 2        | 3
+  five_eighths        | "62.5%"   | 5        | 8
+}
 
 pub table ScrapShare | text: Str | top: u64 | bottom: u64 {
   nothing            | "0%"      | 0        | 1
@@ -107,6 +124,15 @@ pub fn Variation.listing(self, factory: [Item]) -> List<Int> {
   order
 }
 
+fn Extras.lines(self) -> Text {
+  var text = ""
+  if @changeover is some(batch) { text += "changeover {batch.hours} h every {batch.parts}\n" }
+  if @scrap is some(scrap) { text += "scrap {scrap.text}\n" }
+  if @stations is some(count) { text += "stations {count}\n" }
+  if @uptime is some(uptime) { text += "uptime {uptime.text}\n" }
+  text
+}
+
 pub fn describe(factory: [Item], variation: Variation = Variation {}) -> Text {
   Variation { day_hours, week_days, month_days, period, .. } = variation
   ordered = 6 * match period {
@@ -122,7 +148,7 @@ pub fn describe(factory: [Item], variation: Variation = Variation {}) -> Text {
     text += "{item.kind?.name else "customer"} {item.name}\n"
     if item.kind is none { text += "demand {ordered} per {period.name}\n" }
     if item.kind == :process { text += "work {item.amount} h\n" }
-    if item.extras.scrap is some(scrap) { text += "scrap {scrap.text}\n" }
+    text += item.extras.lines()
     if item.kind == :stock { text += "count {item.amount}\n" }
     for (user, quantity) in item.feeds { text += "feeds {factory[user].name}: {quantity.text}\n" }
     for sender in item.senders { text += "told by {factory[sender].name}: list\n" }

@@ -1,5 +1,5 @@
 // Reads the numbers in a description, with their units, and checks their ranges.
-import ./factory { Calendar, Period, Scrap }
+import ./factory { Calendar, Changeover, Period, Scrap, Stations, Uptime }
 import ./fraction { Fraction, Positive, whole }
 import ./outline { Detail, Section }
 
@@ -91,6 +91,16 @@ pub fn daily_demand(detail: Detail, calendar: Calendar) -> Positive {
     else fail detail.mistake("demand has to be more than 0, or stock would wait forever")
 }
 
+pub fn stations(detail: Detail) -> Stations {
+  Stations.of(number(detail.value, detail))
+    else fail detail.mistake("stations has to be a whole number of at least 1")
+}
+
+pub fn uptime(detail: Detail) -> Uptime {
+  Uptime.of(percentage(detail))
+    else fail detail.mistake("uptime has to be more than 0% and at most 100%")
+}
+
 pub fn scrap(detail: Detail) -> Scrap {
   Scrap.of(percentage(detail)) else fail detail.mistake("scrap has to be less than 100%")
 }
@@ -100,6 +110,16 @@ fn percentage(detail: Detail) -> Fraction {
   digits = detail.value.strip_suffix("%")
     else fail detail.mistake("expected a percentage, which is a number and then %")
   number(digits.trim_end(), detail).over(whole(100))
+}
+
+pub fn changeover(detail: Detail) -> Changeover {
+  (time, some(count)) = detail.value.cut_text(" every ")
+    else fail detail.mistake("expected a time and a count, as in \"30 min every 400\"")
+  Changeover {
+    seconds: seconds(Detail { ..detail, value: time }),
+    parts: Positive.of(number(count, detail))
+      else fail detail.mistake("a changeover's count has to be more than 0"),
+  }
 }
 
 pub fn quantity(digits: Str, detail: Detail) -> Positive {

@@ -93,3 +93,39 @@ test "scrap is from 0% to less than 100%" {
   expect scrap(given("99.999%")) == whole(99_999).over(whole(100_000))
   expect scrap(given(each("100%", "100.001%"))) fails Mistake { line: 7, .. }
 }
+
+test "uptime is more than 0% and at most 100%" {
+  expect uptime(given("100%")) == whole(1)
+  expect uptime(given("0.001%")) == whole(1).over(whole(100_000))
+  expect uptime(given(each("0%", "100.001%", "0.85", "85"))) fails Mistake { line: 7, .. }
+}
+
+test "stations is a whole number of at least 1, however it's written" {
+  expect stations(given("1")) == whole(1) and stations(given(each("2", "2.0", "4/2"))) == whole(2)
+  expect stations(given("1{"0".repeat(30)}")).top.decimal().size == 31
+  expect stations(given(each("0", "1.5", "1/2", "-1", "2 each", "two"))) fails Mistake {
+    line: 7,
+    ..,
+  }
+}
+
+test "a changeover is a time, as for work, and a count above 0" {
+  expect changeover(given("30 s 1 hour every 400"))
+    == Changeover { seconds: whole(3630), parts: whole(400) }
+  expect changeover(given("0 s every 0.5"))
+    == Changeover { seconds: whole(0), parts: whole(1).over(whole(2)) }
+  expect changeover(
+    given(
+      each(
+        "30 min",
+        "30 min every",
+        "every 400",
+        "30 every 400",
+        "3 min 30 min every 400",
+        "30 min every 0",
+        "30 min every 400 parts",
+        "30 min every 4 every 4",
+      )
+    )
+  ) fails Mistake { line: 7, .. }
+}
