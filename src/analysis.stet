@@ -1,4 +1,5 @@
 // Works out every figure that a map shows.
+import ./capacity
 import ./demand
 import ./factory { Calendar, Factory, Role, Stage }
 import ./fraction { Fraction, Positive, Ratio, whole }
@@ -6,14 +7,15 @@ import ./lead_time { LeadTime }
 
 part proofs/analysis
 
-// `demands` and `days` have an item for each of the factory's stages. The two totals are along the
-// slowest branch.
+// `demands`, `days` and `loads` have an item for each of the factory's stages. The two totals are
+// along the slowest branch.
 pub data Analysis {
   demands: List<Positive>,
   days: List<Fraction>,
   lead_time: LeadTime,
   work_seconds: Fraction,
   waiting_days: Fraction,
+  loads: List<Fraction?>,
 }
 
 pub fn analyze(factory: Factory) -> Analysis {
@@ -37,6 +39,11 @@ pub fn analyze(factory: Factory) -> Analysis {
     factory.calendar.day_seconds.exact(),
   )
 
+  claim result.loads.size == factory.stages.size
+  claim every at, stage in factory.stages {
+    capacity.is_load_of(stage.role, result.demands[at], factory.calendar, result.loads[at])
+  }
+
   stages = factory.stages
   demands = demand.daily(stages)
   var days = List<Fraction>()
@@ -59,7 +66,11 @@ pub fn analyze(factory: Factory) -> Analysis {
     slowest.days.exact(),
   )
 
-  Analysis { demands, days, lead_time: slowest, work_seconds, waiting_days }
+  loads = List.filled_by(
+    stages.size,
+    at => capacity.load_of(stages[at].role, demands[at], factory.calendar),
+  )
+  Analysis { demands, days, lead_time: slowest, work_seconds, waiting_days, loads }
 }
 
 // The seconds of work in a branch's processes.

@@ -1,7 +1,8 @@
 // Decides what's written on the card in each cell, and how much room that takes.
 import ./analysis { Analysis }
+import ./capacity
 import ./demand
-import ./factory { Factory, Instruction, Party, Process }
+import ./factory { Calendar, Factory, Instruction, Party, Process }
 import ./figures
 import ./flags { Flag }
 import ./fraction { Fraction }
@@ -62,8 +63,11 @@ fn stage_card(at: Size, factory: Factory, analysis: Analysis) -> Card {
   stage = factory.stages[at]
   rate = per_day(analysis.demands[at])
   var card = match stage.role {
-    :process(process) =>
-      new_card(:process, stage.name, given(process) + worked_out(process, at, analysis))
+    :process(process) => new_card(
+      :process,
+      stage.name,
+      given(process) + worked_out(process, at, factory.calendar, analysis),
+    )
     :stock(count) => new_card(:stock, stage.name, [
       :remark("{figures.number(count)} in stock"),
       :remark("÷ {rate}"),
@@ -96,11 +100,18 @@ fn given(process: Process) -> List<Line> {
 }
 
 // What follows for it from the customer's demand.
-fn worked_out(process: Process, at: Size, analysis: Analysis) -> List<Line> {
+fn worked_out(process: Process, at: Size, calendar: Calendar, analysis: Analysis) -> List<Line> {
   good = analysis.demands[at]
   var lines: List<Line> = [:figure("Demand", per_day(good))]
   if process.scrap is not none {
     lines.push(:figure("Starts", per_day(demand.starts(:process(process), good))))
+  }
+
+  if analysis.loads[at] is some(load) {
+    lines += [
+      :figure("Takt", figures.clock_time(capacity.takt_seconds(good, calendar))),
+      :figure("Load", figures.percent(load)),
+    ]
   }
 
   lines

@@ -211,6 +211,10 @@ fn process_words(plain: Model, at: Int) -> Text {
 
   words += " Demand {figures.number(plain.demand(at))} a day"
   if extras.scrap is not none { words += " Starts {figures.number(plain.starts(at))} a day" }
+  if plain.load(at) is some(load) {
+    words += " Takt {figures.clock_time(plain.takt_seconds(at))} Load {figures.number(load)}%"
+  }
+
   words
 }
 

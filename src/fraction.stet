@@ -19,6 +19,12 @@ pub spec fn Ratio.times(self, other: Ratio) -> Ratio {
   Ratio { top: @top * other.top, bottom: @bottom * other.bottom }
 }
 
+pub spec fn Ratio.over(self, divisor: Ratio) -> Ratio {
+  require divisor.top > 0
+
+  Ratio { top: @top * divisor.bottom, bottom: @bottom * divisor.top }
+}
+
 pub spec fn Ratio.is_at_most(self, other: Ratio) -> Bool {
   @top * other.bottom <= other.top * @bottom
 }

@@ -22,6 +22,30 @@ pub fn Model.starts(self, at: Int) -> Positive {
   @demand(at).times(whole(scrap.bottom)).over(whole(scrap.bottom - scrap.top))
 }
 
+pub fn Model.takt_seconds(self, at: Int) -> Fraction {
+  whole(u64(@variation.day_hours) * 3600).over(@demand(at))
+}
+
+// What a process's load would be with this many stations, as a percentage.
+pub fn Model.load_with(self, at: Int, stations: Positive) -> Fraction {
+  extras = @items[at].extras
+  var hours = @starts(at).times(whole(u64(@items[at].amount)))
+  if extras.changeover is some(batch) {
+    hours = hours.plus(@starts(at).over(whole(batch.parts)).times(whole(u64(batch.hours))))
+  }
+
+  var available = stations.times(whole(@variation.day_hours))
+  if extras.uptime is some(uptime) {
+    available = available.times(whole(uptime.top)).over(whole(uptime.bottom))
+  }
+
+  hours.times(whole(100)).over(available)
+}
+
+pub fn Model.load(self, at: Int) -> Fraction? {
+  @items[at].extras.stations.map(count => @load_with(at, whole(count)))
+}
+
 pub fn Model.days(self, at: Int) -> Fraction {
   amount = whole(u64(@items[at].amount))
   match @items[at].kind {

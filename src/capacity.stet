@@ -1,0 +1,68 @@
+// Works out whether each process can keep up with its demand.
+import ./demand
+import ./factory { Calendar, Process, Role }
+import ./fraction { Fraction, Positive, Ratio, whole }
+
+// The working time that there is for each good part.
+pub fn takt_seconds(good_parts: Positive, calendar: Calendar) -> Fraction {
+  claim result.exact().times(good_parts.exact()).equals(calendar.day_seconds.exact())
+
+  calendar.day_seconds.over(good_parts)
+}
+
+// A started part takes its work, and its share of a changeover.
+pub spec fn time_for_each(process: Process) -> Ratio {
+  changeover = process.changeover else return process.seconds.exact()
+  process.seconds.exact().plus(changeover.seconds.exact().over(changeover.parts.exact()))
+}
+
+// How long one station runs in a day.
+pub spec fn running_time(process: Process, calendar: Calendar) -> Ratio {
+  uptime = process.uptime else return calendar.day_seconds.exact()
+  calendar.day_seconds.exact().times(uptime.exact())
+}
+
+// The time that a day's starts take, over the time that this many stations run.
+pub spec fn load_on(
+  stations: Positive,
+  process: Process,
+  good_parts: Ratio,
+  calendar: Calendar,
+) -> Ratio {
+  demand.starts_for(:process(process), good_parts)
+    .times(time_for_each(process))
+    .over(stations.exact().times(running_time(process, calendar)))
+}
+
+// Only a process that gives its stations has a load.
+pub spec fn is_load_of(
+  role: Role,
+  good_parts: Positive,
+  calendar: Calendar,
+  load: Fraction?,
+) -> Bool {
+  :process(process) = role else return load is none
+  stations = process.stations else return load is none
+  load is some(share)
+    and share.exact().equals(load_on(stations, process, good_parts.exact(), calendar))
+}
+
+// Returns a stage's load, where 1 is 100%.
+pub fn load_of(role: Role, good_parts: Positive, calendar: Calendar) -> Fraction? {
+  claim is_load_of(role, good_parts, calendar, result)
+
+  :process(process) = role else return none
+  stations = try process.stations
+  busy_stations(process, good_parts, calendar).over(stations)
+}
+
+// How many stations the demand would keep fully loaded, which needn't be a whole number.
+fn busy_stations(process: Process, good_parts: Positive, calendar: Calendar) -> Fraction {
+  var seconds = process.seconds
+  if process.changeover is some(changeover) {
+    seconds = seconds.plus(changeover.seconds.over(changeover.parts))
+  }
+
+  running = calendar.day_seconds.times(process.uptime else whole(1))
+  demand.starts(:process(process), good_parts).times(seconds).over(running)
+}
