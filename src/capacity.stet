@@ -1,6 +1,6 @@
 // Works out whether each process can keep up with its demand.
 import ./demand
-import ./factory { Calendar, Process, Role }
+import ./factory { Calendar, Process, Role, Stations }
 import ./fraction { Fraction, Positive, Ratio, whole }
 
 // The working time that there is for each good part.
@@ -54,6 +54,23 @@ pub fn load_of(role: Role, good_parts: Positive, calendar: Calendar) -> Fraction
   :process(process) = role else return none
   stations = try process.stations
   busy_stations(process, good_parts, calendar).over(stations)
+}
+
+pub fn is_overloaded(load: Fraction?) -> Bool {
+  claim result == (load is some(share) and not share.exact().is_at_most(Ratio.one()))
+
+  load is some(share) and not share.is_at_most(whole(1))
+}
+
+// Returns the fewest whole stations that can keep up, or 0 if the process takes no time.
+pub fn stations_needed(process: Process, good_parts: Positive, calendar: Calendar) -> Fraction {
+  claim result.exact().bottom == 1 and result.is_zero() == (time_for_each(process).top == 0)
+  claim every stations: Stations {
+    load_on(stations, process, good_parts.exact(), calendar).is_at_most(Ratio.one())
+      == result.exact().is_at_most(stations.exact())
+  }
+
+  busy_stations(process, good_parts, calendar).rounded_up()
 }
 
 // How many stations the demand would keep fully loaded, which needn't be a whole number.

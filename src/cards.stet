@@ -42,6 +42,7 @@ pub data Card {
   lines: List<Line>,
   tooltip: Text,
   flag: Flag? = none,
+  is_overloaded: Bool = false,
 }
 
 pub fn card_for(content: Content, factory: Factory, analysis: Analysis) -> Card {
@@ -79,6 +80,7 @@ fn stage_card(at: Size, factory: Factory, analysis: Analysis) -> Card {
 
   card.lines += told_by(stage.instructions, factory)
   card.flag = flags.flag_for(stage)
+  card.is_overloaded = capacity.is_overloaded(analysis.loads[at])
   card.tooltip += ": exactly {figures.exact(analysis.demands[at])} a day"
   card
 }
@@ -148,8 +150,17 @@ fn Line.width(self) -> Int {
   }
 }
 
+// The words on the red bands at the card's foot, from the top down.
+pub fn Card.bands(self) -> List<Text> {
+  var labels = List<Text>()
+  if @flag is some(flag) { labels.push(flag.label) }
+  if @is_overloaded { labels.push("Overloaded") }
+  labels
+}
+
 pub fn Card.width(self) -> Int {
-  var widest = lettering.width(@flag?.label else "", flag_font)
+  var widest = 0
+  for label in @bands() { widest = max(widest, lettering.width(label, flag_font)) }
   for text in @heading { widest = max(widest, lettering.width(text, heading_font)) }
   for line in @lines { widest = max(widest, line.width()) }
   max(widest + 2 * padding, @shape.least_width)
@@ -165,5 +176,5 @@ pub fn Card.lines_top(self) -> Int {
 }
 
 pub fn Card.height(self) -> Int {
-  @lines_top() + @lines.size * line_spacing + padding + if @flag is none { 0 } else { flag_height }
+  @lines_top() + @lines.size * line_spacing + padding + @bands().size * flag_height
 }

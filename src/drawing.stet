@@ -1,6 +1,6 @@
 // Draws a whole map.
 import markup
-import ./analysis
+import ./analysis { Analysis }
 import ./factory { Factory }
 import ./header
 import ./ladder
@@ -15,11 +15,9 @@ const right_margin = 28
 // The room between the material's cards and the edges of its band.
 const band_margin = 12
 
-pub fn draw(factory: Factory) -> Text {
+pub fn draw(factory: Factory, figured: Analysis) -> Text {
   // The timeline's proof carries on to the steps that are drawn.
-  claim before timeline.steps(branch, _, _) {
-    any analysis.analyze returned found { branch == found.lead_time.branch }
-  }
+  claim before timeline.steps(branch, _, _) { branch == figured.lead_time.branch }
 
   claim before ladder.draw_step(step, _, _) {
     any layout.lay_out returned laid_out {
@@ -27,7 +25,6 @@ pub fn draw(factory: Factory) -> Text {
     }
   }
 
-  figured = analysis.analyze(factory)
   map = layout.lay_out(factory, figured)
   steps = timeline.steps(figured.lead_time.branch, factory.stages, map.boxes)
   floor = timeline.floor(map.boxes)

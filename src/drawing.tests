@@ -6,7 +6,10 @@ import ./picture { Area, Arrow, Group, Picture, Spot }
 import ./reader
 import ./samples { Sample, Variation }
 
-fn drawn_from(description: Str) -> Picture { picture.read(draw(reader.read(description))) }
+fn drawn_from(description: Str) -> Picture {
+  factory = reader.read(description)
+  picture.read(draw(factory, analysis.analyze(factory)))
+}
 
 fn modeled(drawn: [Sample], variation: Variation) -> (Model, Picture) {
   items = samples.items(drawn)
@@ -234,6 +237,7 @@ fn expected_words(plain: Model, at: Int) -> Text {
   for sender in item.senders { words += " {plain.items[sender].name} list" }
   if item.kind == :process and item.senders.is_empty() { words += " No instructions" }
   if item.kind == :process and item.senders.size > 1 { words += " Competing instructions" }
+  if plain.is_overloaded(at) { words += " Overloaded" }
   words
 }
 
@@ -251,16 +255,16 @@ test "each card has its own figures, senders and flag" (drawn: List<Sample>, var
       expect card.tooltip == "{item.name}: exactly {figures.exact(plain.demand(at))} a day"
     }
 
-    // A flag's words are on a red band, and no other card has any red.
+    // A flag and an overload each have their words on a red band, and no other card has any red.
     bands = card.figures.filter(figure => figure.fill == red)
     is_flagged = item.kind == :process and item.senders.size != 1
-    expect bands.size == if is_flagged { 1 } else { 0 }
-    expect card.figures.any(figure => figure.stroke?.color == red) == is_flagged
+    expect bands.size == [is_flagged, plain.is_overloaded(at)].count(has_band => has_band)
+    expect card.figures.any(figure => figure.stroke?.color == red) == not bands.is_empty()
     expect card.figures.any(figure => figure.stroke?.is_dashed == true)
       == (is_flagged and item.senders.is_empty())
-    for band in bands {
+    for index, band in bands {
       expect card.labels.filter(label => band.area().overlaps(label.area))
-        == card.labels.last_items(1)
+        == [card.labels.last_items(bands.size)[index]]
     }
   }
 }

@@ -80,3 +80,8 @@ pub fn Factory.name_of(self, party: Party) -> Str {
     :planner(at) => @planners[at].name
   }
 }
+
+// The positions of the stages, in the order of the description.
+pub fn Factory.listing(self) -> List<Size> {
+  List.filled_by(@stages.size, at => Size(at)).sorted_by(at => @stages[at].line)
+}

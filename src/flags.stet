@@ -1,5 +1,9 @@
-// Finds the processes that can't know what to make.
+// Finds the processes that can't know what to make, and warns of those and of any that can't keep
+// up.
+import ./analysis { Analysis }
+import ./capacity
 import ./factory { Factory, Stage }
+import ./figures
 
 pub table Flag | label: Str {
   uninstructed | "No instructions"
@@ -21,19 +25,34 @@ spec fn has_two_senders(stage: Stage) -> Bool {
   }
 }
 
-// Returns a sentence about each flagged process, in the order of the description.
-pub fn warnings(factory: Factory) -> List<Text> {
-  factory.stages.sorted_by(stage => stage.line).filter_map(stage => warning(factory, stage))
+// Returns a sentence about each problem that a process has, in the order of the description.
+pub fn warnings(factory: Factory, figured: Analysis) -> List<Text> {
+  var found = List<Text>()
+  for at in factory.listing() {
+    stage = factory.stages[at]
+    for problem in [confusion(factory, stage), overload(factory, figured, at)] {
+      if problem is some(words) { found.push("line {stage.line}: {words}") }
+    }
+  }
+
+  found
 }
 
-fn warning(factory: Factory, stage: Stage) -> Text? {
-  problem = match try flag_for(stage) {
+fn confusion(factory: Factory, stage: Stage) -> Text? {
+  match try flag_for(stage) {
     :uninstructed => "nobody tells \"{stage.name}\" what to make"
     :competing => {
       senders = stage.instructions.map(instruction => "\"{factory.name_of(instruction.sender)}\"")
       "\"{stage.name}\" gets competing instructions from {senders.join(" and ")}"
     }
   }
+}
 
-  "line {stage.line}: {problem}"
+fn overload(factory: Factory, figured: Analysis, at: Size) -> Text? {
+  if not capacity.is_overloaded(figured.loads[at]) { return none }
+  stage = factory.stages[at]
+  :process(process) = stage.role else panic("only a process has a load")
+  has = figures.number(process.stations else panic("a process with a load has stations"))
+  needs = figures.number(capacity.stations_needed(process, figured.demands[at], factory.calendar))
+  "\"{stage.name}\" is overloaded: it needs {needs} stations and has {has}"
 }

@@ -11,6 +11,8 @@ pub spec data Ratio { top: Int, bottom: Int } where top >= 0 and bottom > 0
 
 pub spec fn Ratio.zero() -> Ratio { Ratio { top: 0, bottom: 1 } }
 
+pub spec fn Ratio.one() -> Ratio { Ratio { top: 1, bottom: 1 } }
+
 pub spec fn Ratio.plus(self, other: Ratio) -> Ratio {
   Ratio { top: @top * other.bottom + other.top * @bottom, bottom: @bottom * other.bottom }
 }
@@ -100,6 +102,16 @@ pub fn Fraction.over(self, divisor: Positive) -> Fraction {
   claim result.exact().times(divisor.exact()).equals(@exact())
 
   in_lowest_terms(@top.mul(divisor.bottom), @bottom.mul(divisor.top))
+}
+
+pub fn Fraction.rounded_up(self) -> Fraction {
+  claim result.exact().bottom == 1
+  claim 0 <= result.exact().top * @exact().bottom - @exact().top < @exact().bottom
+
+  one = Nat.from_u64(1)
+  division = @top.div_rem(@bottom) else panic("a fraction's bottom isn't zero")
+  top = if division.remainder.is_zero() { division.quotient } else { division.quotient.add(one) }
+  Fraction { top, bottom: one }
 }
 
 // Reads a number that's written as 12, 1.5 or 1/3.

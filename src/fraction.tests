@@ -20,6 +20,11 @@ test "thirds add up to one" {
   expect whole(1).minus(third) == number("2/3") and third.minus(third) == whole(0)
 }
 
+test "rounding up leaves a whole number alone" {
+  expect number("0").rounded_up() == whole(0) and number("6/2").rounded_up() == whole(3)
+  expect number(each("2.0001", "2.9999")).rounded_up() == whole(3)
+}
+
 test "a product can outgrow a machine's integers" {
   large = number("10000000000000000000001")
   expect large.times(large) == number("100000000000000000000020000000000000000000001")

@@ -4,6 +4,7 @@
 import cli
 import io
 import system
+import ./analysis
 import ./drawing
 import ./flags
 import ./outline { Mistake }
@@ -27,6 +28,11 @@ type Failure = mistaken(Text) | cannot_start(Text) | write_failed(Text)
 claim before io.save_or_print(_, _) { reader.read returned _ }
 claim never uses files except [files.read, io.save_or_print]
 claim never uses Stdout except [cli.read, cli.report, io.save_or_print]
+
+// A map has its own factory's figures.
+claim before drawing.draw(factory, figured) {
+  any analysis.analyze(analyzed) returned found { analyzed == factory and found == figured }
+}
 
 // The only ordinary file that's ever saved over is an empty one, or one that begins as a map does.
 claim before io.save_or_print(out, _) {
@@ -82,12 +88,13 @@ fn run(options: Options) {
     fail Failure.mistaken(if line is some(number) { "line {number}: {message}" } else { message })
   }
 
-  picture = drawing.draw(factory)
+  figured = analysis.analyze(factory)
+  picture = drawing.draw(factory, figured)
   io.save_or_print(options.out?.path(), add => add(picture)) catch e {
     fail Failure.write_failed("couldn't write the map: {e}")
   }
 
-  for warning in flags.warnings(factory) {
+  for warning in flags.warnings(factory, figured) {
     Log.line("vsm: warning: {system.unquoted_line(warning)}")
   }
 }

@@ -282,6 +282,6 @@ test "a damaged description is drawn or refused" (position: u16, new_byte: u8?) 
   if new_byte is some(byte) { input[index] = byte } else { input.truncate(index) }
   _ = tasks.isolated(limits: tasks.Limits { cpu: :total(5s), memory: 1 << 28 }, () => {
     factory = reader.read(input.utf8_lossy()) catch _ { return 0 }
-    drawing.draw(factory).size
+    drawing.draw(factory, analysis.analyze(factory)).size
   })
 }

@@ -46,6 +46,27 @@ pub fn Model.load(self, at: Int) -> Fraction? {
   @items[at].extras.stations.map(count => @load_with(at, whole(count)))
 }
 
+pub fn Model.is_overloaded(self, at: Int) -> Bool {
+  @load(at) is some(load) and not load.is_at_most(whole(100))
+}
+
+// Tries ever smaller steps, to find the most stations that are still too few.
+pub fn Model.stations_needed(self, at: Int) -> Fraction {
+  if @load_with(at, whole(1)).is_zero() { return whole(0) }
+  var too_few = whole(0), steps: List<Fraction> = [whole(1)]
+  while not @load_with(at, steps[steps.size - 1]).is_at_most(whole(100)) {
+    steps.push(steps[steps.size - 1].times(whole(2)))
+  }
+
+  for step in reverse steps {
+    if not @load_with(at, too_few.plus(step)).is_at_most(whole(100)) {
+      too_few = too_few.plus(step)
+    }
+  }
+
+  too_few.plus(whole(1))
+}
+
 pub fn Model.days(self, at: Int) -> Fraction {
   amount = whole(u64(@items[at].amount))
   match @items[at].kind {

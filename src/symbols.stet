@@ -2,7 +2,6 @@
 import markup
 import ./cards { Line, Shape, flag_height, heading_spacing, line_font, line_spacing, padding }
 import ./factory { Party }
-import ./flags { Flag }
 import ./layout { Box }
 import ./svg { Font, Pen, ink, muted, paper }
 
@@ -17,6 +16,7 @@ const signal_color = "#7a45c2"
 const side_branch_color = "#8792a0"
 
 const triangle_half_width = 26
+const band_gap = 1
 
 pub fn material_pen(is_slowest: Bool) -> Pen {
   if is_slowest { Pen { color: ink, width: 4 } } else { Pen { color: side_branch_color, width: 3 } }
@@ -55,7 +55,7 @@ pub fn draw(box: Box) -> Html {
     parts.push(draw_line(line, box, box.top + card.lines_top() + 12 + index * line_spacing))
   }
 
-  if card.flag is some(flag) { parts.push(draw_flag(flag, box)) }
+  if not card.bands().is_empty() { parts.push(draw_bands(box)) }
   svg.group(card.shape.name, card.tooltip, parts)
 }
 
@@ -123,11 +123,17 @@ fn draw_line(line: Line, box: Box, baseline: Int) -> Html {
 }
 
 // A process with no instructions has a broken border, so the two flags differ at a glance.
-fn draw_flag(flag: Flag, box: Box) -> Html {
+fn draw_bands(box: Box) -> Html {
   font = Font { size: cards.flag_font, color: paper, is_bold: true }
-  Html.join([
-    svg.rectangle(box.left, box.bottom - flag_height, box.right, box.bottom, flag_color),
-    svg.path(border(box), Pen { color: flag_color, width: 3, is_dashed: flag is :uninstructed }),
-    svg.text(flag.label, box.middle(), box.bottom - 7, font, :middle),
-  ])
+  labels = box.card.bands()
+  var bands = List<Html>(), words = List<Html>()
+  for index, label in labels {
+    bottom = box.bottom - (labels.size - 1 - index) * flag_height
+    top = bottom - flag_height + if index == 0 { 0 } else { band_gap }
+    bands.push(svg.rectangle(box.left, top, box.right, bottom, flag_color))
+    words.push(svg.text(label, box.middle(), bottom - 7, font, :middle))
+  }
+
+  pen = Pen { color: flag_color, width: 3, is_dashed: box.card.flag == :uninstructed }
+  Html.join(bands + [svg.path(border(box), pen)] + words)
 }
