@@ -1,4 +1,5 @@
 // Works out every figure that a map shows.
+import ./bottleneck { Bottleneck }
 import ./capacity
 import ./demand
 import ./factory { Calendar, Factory, Role, Stage }
@@ -16,6 +17,7 @@ pub data Analysis {
   work_seconds: Fraction,
   waiting_days: Fraction,
   loads: List<Fraction?>,
+  bottleneck: Bottleneck?,
 }
 
 pub fn analyze(factory: Factory) -> Analysis {
@@ -44,6 +46,8 @@ pub fn analyze(factory: Factory) -> Analysis {
     capacity.is_load_of(stage.role, result.demands[at], factory.calendar, result.loads[at])
   }
 
+  claim bottleneck.is_bottleneck(factory.stages, result.loads, result.demands[0], result.bottleneck)
+
   stages = factory.stages
   demands = demand.daily(stages)
   var days = List<Fraction>()
@@ -70,7 +74,15 @@ pub fn analyze(factory: Factory) -> Analysis {
     stages.size,
     at => capacity.load_of(stages[at].role, demands[at], factory.calendar),
   )
-  Analysis { demands, days, lead_time: slowest, work_seconds, waiting_days, loads }
+  Analysis {
+    demands,
+    days,
+    lead_time: slowest,
+    work_seconds,
+    waiting_days,
+    loads,
+    bottleneck: bottleneck.find(stages, loads, ordered: demands[0]),
+  }
 }
 
 // The seconds of work in a branch's processes.

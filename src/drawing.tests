@@ -33,6 +33,21 @@ test "the chair's timeline follows its legs, and leaves out its cushions" {
     == ["Waiting", "15 days", "Working", "10 min", "Lead time", "≈15.02 days"]
 }
 
+const stool: [u8] = embed "../examples/stool.vsm"
+
+test "the stool's map shows its scrap, its overload and its bottleneck" {
+  map = drawn_from(stool.utf8_lossy())
+  expect map.all("step").map(step => "{step.name()} {step.words()[0]}")
+    == ["Tubes 4 days", "Cut 30 s", "Legs 10 days", "Assemble 5 min"]
+  expect map.card("Assemble").words().join(" ")
+    == "Assemble Work 5 min Stations 1 Scrap 10% Demand 90 a day Starts 100 a day "
+      + "Takt 5 min 20 s Load ≈104.17% No instructions Overloaded"
+  expect map.loose.words()[2].ends_with(
+    " The bottleneck is Assemble, which limits deliveries to 86.4 a day. "
+      + "A working day is 8 h, and a week is 5 days."
+  )
+}
+
 test "the legend fits on even the smallest map" {
   map = drawn_from("customer A\ndemand 1 per day\nstock B\ncount 1\nfeeds A")
   key = map.all("legend")[0]
@@ -170,6 +185,11 @@ test "the header sums up the slowest branch" (drawn: List<Sample>, variation: Va
       is some(at) {
     wait = figures.counted(plain.days(at), "day")
     details += "The longest wait on the slowest branch is {wait}, at {plain.items[at].name}. "
+  }
+
+  if plain.bottleneck() is some((at, load)) {
+    most = figures.number(whole(600).over(load))
+    details += "The bottleneck is {plain.items[at].name}, which limits deliveries to {most} a day. "
   }
 
   details += "A working day is {variation.day_hours} h, "

@@ -33,6 +33,11 @@ pub fn summarize(factory: Factory, figured: Analysis) -> Header {
     )
   }
 
+  if figured.bottleneck is some(found) {
+    (name, most) = (factory.stages[found.stage].name, figures.number(found.deliveries))
+    sentences.push("The bottleneck is {name}, which limits deliveries to {most} a day.")
+  }
+
   sentences.push(calendar_sentence(calendar, factory.demand_period))
 
   work = figures.clock_time(figured.work_seconds)

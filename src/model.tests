@@ -50,6 +50,12 @@ pub fn Model.is_overloaded(self, at: Int) -> Bool {
   @load(at) is some(load) and not load.is_at_most(whole(100))
 }
 
+// Returns it with its load.
+pub fn Model.bottleneck(self) -> (Int, Positive)? {
+  loaded = @variation.listing(@items).filter_map(at => (at, try Positive.of(try @load(at))))
+  loaded.first_where(((_, load)) => loaded.all(((_, other)) => other.is_at_most(load)))
+}
+
 // Tries ever smaller steps, to find the most stations that are still too few.
 pub fn Model.stations_needed(self, at: Int) -> Fraction {
   if @load_with(at, whole(1)).is_zero() { return whole(0) }
