@@ -66,6 +66,7 @@
   mistake in the description, and after a failure to read it.
 - `-o /dev/stdout` is a link, and goes by where standard output leads. So `vsm a -o /dev/stdout >> b`
   is refused if b holds anything but a map. With `--loads`, the table follows the map there.
+- A control code in a name becomes U+FFFD in the table, so that a terminal can't obey it.
 - `--loads -o -` is refused before the description is read.
 - A run that fails leaves an old map alone, unless it's only the table that can't be printed, since
   the map is saved first.

@@ -1,5 +1,5 @@
 // Writes fractions for people. This is the only place where anything is rounded, and a figure that
-// was rounded says so.
+// was rounded says so, unless it's for a spreadsheet.
 import big { Nat }
 import ./fraction { Fraction, whole }
 
@@ -74,6 +74,9 @@ fn Rounded.noun(self, unit: Str) -> Text {
 }
 
 pub fn number(value: Fraction) -> Text { round_to_show(value).marked() }
+
+// Writes a number for a spreadsheet, with no "≈" or commas.
+pub fn bare(value: Fraction) -> Text { round_to_show(value).digits.replace(",", "") }
 
 pub fn percent(share: Fraction) -> Text { "{number(share.times(whole(100)))}%" }
 

@@ -1,12 +1,14 @@
-// vsm [FILE] [-o MAP.svg]
+// vsm [FILE] [-o MAP.svg] [--loads]
 //
-// Reads a factory's description, and prints or saves its value stream map.
+// Reads a factory's description, and prints or saves its value stream map. It can print a table of
+// the loads instead.
 import cli
 import io
 import system
 import ./analysis
 import ./drawing
 import ./flags
+import ./load_table
 import ./outline { Mistake }
 import ./reader
 
@@ -17,7 +19,10 @@ const map_opening = "<svg"
 data Options {
   file: cli.FileOrDash?,
   out: cli.FileOrDash?,  // save the map here, in place of printing it
+  loads: Bool,           // print a table of each process's load, in place of the map
 }
+  where not (loads and out is some(output) and output.path() is none),
+    "--loads prints a table, so -o needs a file"
 
 Options is cli.Cli { file as "FILE", out as "-o --out MAP.svg" }
 
@@ -28,6 +33,10 @@ type Failure = mistaken(Text) | cannot_start(Text) | write_failed(Text)
 claim before io.save_or_print(_, _) { reader.read returned _ }
 claim never uses files except [files.read, io.save_or_print]
 claim never uses Stdout except [cli.read, cli.report, io.save_or_print]
+
+// No table is printed after a failure to save the map.
+claim before io.save_or_print(_, _) { io.save_or_print never failed }
+claim before drawing.draw(_, _) { io.save_or_print never called }
 
 // A map has its own factory's figures.
 claim before drawing.draw(factory, figured) {
@@ -89,9 +98,18 @@ fn run(options: Options) {
   }
 
   figured = analysis.analyze(factory)
-  picture = drawing.draw(factory, figured)
-  io.save_or_print(options.out?.path(), add => add(picture)) catch e {
-    fail Failure.write_failed("couldn't write the map: {e}")
+  if not options.loads or options.out is not none {
+    picture = drawing.draw(factory, figured)
+    io.save_or_print(options.out?.path(), add => add(picture)) catch e {
+      fail Failure.write_failed("couldn't write the map: {e}")
+    }
+  }
+
+  if options.loads {
+    rows = load_table.write(factory, figured)
+    io.save_or_print(none, add => add(rows)) catch e {
+      fail Failure.write_failed("couldn't write the table: {e}")
+    }
   }
 
   for warning in flags.warnings(factory, figured) {

@@ -6,6 +6,8 @@ import ./samples { Sample, Variation }
 
 const chair: [u8] = embed "../examples/chair.vsm"
 
+const stool: [u8] = embed "../examples/stool.vsm"
+
 const small = """
   customer Shop
     demand 10 per day
@@ -127,6 +129,130 @@ test "a share or a number of stations that can't be is a mistake" with scenarios
   with_tool(() => {
     expect run_command("", input: "{cutting("1 min")}{lines}\n")
       == CommandResult { exit_code: 1, stderr: "vsm: {message}\n" }
+  })
+}
+
+const heading = "process,demand,starts,takt_seconds,stations_needed,stations,load_percent\n"
+
+test "--loads prints a table in place of the map, with the map's warnings" with scenarios {
+  plant = """
+    day 15 h 20 min
+    customer State Street
+      demand 18400 per month
+    planner Control
+      told by State Street
+    process Stamping
+      work 1 s
+      stations 1
+      uptime 85%
+      changeover 1 h every 9200
+      feeds Spot weld
+      told by Control
+    process Spot weld
+      work 46 s
+      uptime 75 %
+      feeds Assembly
+      told by Control
+    process Assembly
+      work 62 s
+      stations 1
+      feeds Shipping
+      told by Control
+    process Shipping
+      work 0 s
+      stations 1
+      feeds State Street
+      told by Control
+    """
+  with_tool(() => {
+    warning = "vsm: warning: line 18: \"Assembly\" is overloaded: it needs 2 stations and has 1\n"
+    expect run_command("", input: plant).stderr == warning
+    expect run_command("--loads", input: plant) == CommandResult {
+      stdout: """
+        {heading}Stamping,920,920,60,1,1,2.73
+        Spot weld,920,920,60,2,,
+        Assembly,920,920,60,2,1,103.33
+        Shipping,920,920,60,0,1,0
+
+        """,
+      stderr: warning,
+    }
+  })
+}
+
+test "of two loads that are shown as 100, only the one that's over is an overload" with scenarios {
+  plant = """
+    customer Shop
+      demand 1000 per day
+    process Mould clips, 1/2"
+      work 5 s
+      scrap 4%
+      stations 3
+      feeds Door: 2
+      feeds Fit: 3
+      told by Shop
+    process Door
+      work 24 s
+      scrap 100/3%
+      uptime 62.5%
+      stations 2
+      feeds Fit
+      told by Shop
+    process Fit
+      work 28.801 s
+      stations 1
+      feeds Shop
+      told by Shop
+    """
+  with_tool(() => {
+    expect run_command("--loads", input: plant) == CommandResult {
+      stdout: "{heading}\"Mould clips, 1/2\"\"\",6000,6250,4.8,2,3,36.17\n"
+        + "Door,1000,1500,28.8,2,2,100\nFit,1000,1000,28.8,2,1,100\n",
+      stderr: "vsm: warning: line 17: \"Fit\" is overloaded: it needs 2 stations and has 1\n",
+    }
+  })
+}
+
+test "--loads with -o saves the map too" with scenarios {
+  with_tool(() => {
+    scenarios.write_file("stool.vsm", stool)
+    expect run_command("stool.vsm --loads -o map.svg") == CommandResult {
+      stdout: "{heading}Assemble,90,100,320,2,1,104.17\nCut,400,500,72,1,1,80.73\n",
+      stderr: """
+        vsm: warning: line 3: nobody tells "Assemble" what to make
+        vsm: warning: line 3: "Assemble" is overloaded: it needs 2 stations and has 1
+
+        """,
+    }
+
+    expect read_file("map.svg") == run_command("stool.vsm").stdout
+  })
+}
+
+test "a run that's refused, or that can't save its map, prints no table" with scenarios {
+  with_tool(() => {
+    today = cutting("1 min")
+    scenarios.write_file("today.vsm", today)
+    expect run_command("--loads -o today.vsm", input: "{today}stations 2\n")
+      == not_a_map("today.vsm")
+    expect read_file("today.vsm") == today
+
+    unsaved = run_command("today.vsm --loads -o nowhere/map.svg")
+    expect unsaved.exit_code == 3 and unsaved.stdout == ""
+    expect run_command("--loads", input: "{today}scrap 100%\n")
+      == CommandResult { exit_code: 1, stderr: "vsm: line 7: scrap has to be less than 100%\n" }
+  })
+}
+
+test "--loads -o - is a wrong option, whatever the description" with scenarios {
+  with_tool(() => {
+    result = run_command(
+      each("--loads -o -", "--out - --loads"),
+      input: each(cutting("1 min"), "stock Legs"),
+    )
+    expect result.exit_code == 2
+      and result.stdout == ""
+      and result.stderr.contains("-o needs a file")
   })
 }
 
@@ -269,7 +395,7 @@ test "a file that can't be read is left alone" with scenarios {
 
 test "a reader that goes away ends the tool with 141" with scenarios {
   with_tool(() => {
-    process = start_command("small.vsm")
+    process = start_command(each("small.vsm", "small.vsm --loads"))
     process.close_output()
     expect process.wait_for_exit(1m) == 141
   })

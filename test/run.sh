@@ -101,6 +101,20 @@ expect_exit 0 by_name -o fifo
 wait
 diff stools.svg piped.svg
 
+# The table follows the map, and isn't printed if the map can't be saved.
+expect_exit 0 by_name --loads
+expect_text out 'Glue,10,10,2880,1,,'
+cat stools.svg out > both
+by_name --loads -o /dev/stdout 2> err | diff both -
+expect_exit 3 by_name --loads -o /dev/full
+diff /dev/null out
+
+# A table that's lost is reported, and by then the map has been saved.
+to_full_disk() { by_name "$@" > /dev/full; }
+expect_exit 3 to_full_disk --loads -o saved.svg
+expect_text err "couldn't write the table"
+diff stools.svg saved.svg
+
 # A path that can't even be looked at is a map that can't be written.
 ln -s loop.svg loop.svg
 expect_exit 3 "$PROGRAM" stools.vsm -o loop.svg
