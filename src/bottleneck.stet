@@ -40,6 +40,19 @@ pub fn find(stages: [Stage], loads: [Fraction?], ordered: Positive) -> Bottlenec
 
   var busiest: Size? = none, highest = whole(0)
   for at, stage in stages {
+    invariant if busiest is some(leader) {
+      leader < at and highest.exact().top > 0 and load_at(loads, leader) == highest.exact()
+    } else {
+      highest.exact() == Ratio.zero()
+    }
+
+    invariant every done in 0..at { load_at(loads, done).is_at_most(highest.exact()) }
+    invariant every done in 0..at {
+      if busiest is some(leader) and load_at(loads, done).equals(highest.exact()) {
+        stages[leader].line <= stages[done].line
+      }
+    }
+
     load = loads[at] else continue
     is_listed_first = busiest is some(rival) and stage.line < stages[rival].line
     if not load.is_at_most(highest) or (is_listed_first and highest.is_at_most(load)) {

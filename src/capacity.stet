@@ -3,6 +3,8 @@ import ./demand
 import ./factory { Calendar, Process, Role, Stations }
 import ./fraction { Fraction, Positive, Ratio, whole }
 
+part proofs/capacity
+
 // The working time that there is for each good part.
 pub fn takt_seconds(good_parts: Positive, calendar: Calendar) -> Fraction {
   claim result.exact().times(good_parts.exact()).equals(calendar.day_seconds.exact())
@@ -53,7 +55,9 @@ pub fn load_of(role: Role, good_parts: Positive, calendar: Calendar) -> Fraction
 
   :process(process) = role else return none
   stations = try process.stations
-  busy_stations(process, good_parts, calendar).over(stations)
+  busy = busy_stations(process, good_parts, calendar)
+  proof load_is_shared(stations, process, good_parts.exact(), calendar, busy.exact())
+  busy.over(stations)
 }
 
 pub fn is_overloaded(load: Fraction?) -> Bool {
@@ -70,16 +74,58 @@ pub fn stations_needed(process: Process, good_parts: Positive, calendar: Calenda
       == result.exact().is_at_most(stations.exact())
   }
 
-  busy_stations(process, good_parts, calendar).rounded_up()
+  busy = busy_stations(process, good_parts, calendar)
+  needed = busy.rounded_up()
+  proof idle_takes_no_time(process, good_parts.exact(), calendar, busy.exact())
+  prove needed.is_zero() == busy.is_zero()
+  prove every stations: Stations {
+    load_on(stations, process, good_parts.exact(), calendar).is_at_most(Ratio.one())
+      == needed.exact().is_at_most(stations.exact())
+  } by {
+    load_is_shared(stations, process, good_parts.exact(), calendar, busy.exact())
+    rounding_up_is_enough(
+      busy.exact(),
+      needed.exact().top,
+      stations.exact().top,
+      load_on(stations, process, good_parts.exact(), calendar),
+    )
+  }
+
+  needed
 }
 
 // How many stations the demand would keep fully loaded, which needn't be a whole number.
 fn busy_stations(process: Process, good_parts: Positive, calendar: Calendar) -> Fraction {
-  var seconds = process.seconds
-  if process.changeover is some(changeover) {
-    seconds = seconds.plus(changeover.seconds.over(changeover.parts))
-  }
+  claim result.exact().equals(load_on_one(process, good_parts.exact(), calendar))
 
+  spec exact_starts = demand.starts_for(:process(process), good_parts.exact())
+  spec exact_work = exact_starts.times(time_for_each(process))
+  starts = demand.starts(:process(process), good_parts)
+  seconds = seconds_for_each(process)
+  work = starts.times(seconds)
   running = calendar.day_seconds.times(process.uptime else whole(1))
-  demand.starts(:process(process), good_parts).times(seconds).over(running)
+  proof fraction.product_of_equals(
+    starts.exact(),
+    seconds.exact(),
+    exact_starts,
+    time_for_each(process),
+  )
+  proof fraction.quotient_of_equals(
+    work.exact(),
+    running.exact(),
+    exact_work,
+    running_time(process, calendar),
+  )
+  work.over(running)
+}
+
+fn seconds_for_each(process: Process) -> Fraction {
+  claim result.exact().equals(time_for_each(process))
+
+  changeover = process.changeover else return process.seconds
+  share = changeover.seconds.over(changeover.parts)
+  spec work = process.seconds.exact()
+  spec exact_share = changeover.seconds.exact().over(changeover.parts.exact())
+  proof fraction.sum_of_equals(work, share.exact(), work, exact_share)
+  process.seconds.plus(share)
 }

@@ -64,8 +64,12 @@ fn taken(feeds: [Feed], stages: [Stage], demands: [Positive]) -> Fraction {
     invariant total.exact().equals(taken_by(feeds[..at], stages, demands))
 
     role = stages[feed.user].role
-    share = starts(role, demands[feed.user]).times(feed.quantity)
-    spec exact_share = starts_for(role, demands[feed.user].exact()).times(feed.quantity.exact())
+    started = starts(role, demands[feed.user])
+    share = started.times(feed.quantity)
+    spec exact_starts = starts_for(role, demands[feed.user].exact())
+    spec quantity = feed.quantity.exact()
+    spec exact_share = exact_starts.times(quantity)
+    proof fraction.product_of_equals(started.exact(), quantity, exact_starts, quantity)
     proof fraction.sum_of_equals(
       total.exact(),
       share.exact(),

@@ -70,7 +70,11 @@ pub fn Fraction.is_zero(self) -> Bool {
   @top.is_zero()
 }
 
-pub fn Fraction.is_whole(self) -> Bool { @bottom == Nat.from_u64(1) }
+pub fn Fraction.is_whole(self) -> Bool {
+  claim result == (@exact().bottom == 1)
+
+  @bottom.compare(Nat.from_u64(1)) == 0
+}
 
 pub fn Fraction.is_at_most(self, other: Fraction) -> Bool {
   claim result == @exact().is_at_most(other.exact())
