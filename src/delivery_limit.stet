@@ -38,14 +38,6 @@ pub proof fn deliveries_are_limited(factory: Factory, other: Factory) {
       wanted.exact(),
       before.bottleneck,
     )
-    prove every at, load in after.loads { is_overloaded(load) == not keeps_up(after.loads, at) }
-    if before.bottleneck is some(limit)
-        and not wanted.exact().is_at_most(limit.deliveries.exact()) {
-      prove limit.stage < after.loads.size and not keeps_up(after.loads, limit.stage)
-      prove is_overloaded(after.loads[limit.stage])
-    } else {
-      prove every load in after.loads { not is_overloaded(load) }
-    }
   }
 }
 
@@ -83,12 +75,8 @@ proof fn highest_passes_first(
         lower_keeps_up(load_at(before, at), highest, load_at(after, at), factor)
       }
     } else {
-      prove is_load_scaled(before, after, limit.stage, factor)
-      fraction.order_is_transitive(highest.times(factor), load_at(after, limit.stage), Ratio.one())
-    }
-  } else {
-    prove every at in 0..stages.size { keeps_up(after, at) } by {
-      lower_keeps_up(load_at(before, at), Ratio.zero(), load_at(after, at), factor)
+      // With any more demand, the highest load is itself over 100%.
+      prove not highest.times(factor).is_at_most(Ratio.one())
     }
   }
 }
@@ -99,9 +87,6 @@ proof fn highest_is_full(load: Ratio, deliveries: Ratio, usual: Ratio, wanted: R
 
   most = usual.over(load)
   prove deliveries.equals(most)
-  prove load.times(wanted.over(usual)).is_at_most(Ratio.one()) == wanted.is_at_most(most)
-  fraction.order_is_transitive(wanted, most, deliveries)
-  fraction.order_is_transitive(wanted, deliveries, most)
 }
 
 proof fn lower_keeps_up(load: Ratio, highest: Ratio, scaled: Ratio, factor: Ratio) {
@@ -110,9 +95,6 @@ proof fn lower_keeps_up(load: Ratio, highest: Ratio, scaled: Ratio, factor: Rati
   claim scaled.is_at_most(Ratio.one())
 
   prove load.times(factor).is_at_most(highest.times(factor))
-
-  fraction.order_is_transitive(load.times(factor), highest.times(factor), Ratio.one())
-  fraction.order_is_transitive(scaled, load.times(factor), Ratio.one())
 }
 
 spec fn are_scaled(before: [Positive], after: [Positive], factor: Ratio) -> Bool {
@@ -171,7 +153,6 @@ proof fn taken_scales(
       (usual, wanted) = (before[feed.user].exact(), after[feed.user].exact())
       prove starts_for(other[feed.user].role, wanted) == starts_for(role, wanted)
       starts_scale(role, usual, wanted, factor)
-      product_scales(starts_for(role, usual), starts_for(role, wanted), quantity, factor)
       sum_scales(
         taken_by(rest, one, before),
         taken_by(rest, other, after),
@@ -284,5 +265,4 @@ proof fn equals_scale(
   claim same_after.equals(same_before.times(factor))
 
   fraction.equality_is_transitive(same_after, after, before.times(factor))
-  fraction.product_of_equals(before, factor, same_before, factor)
 }

@@ -31,8 +31,6 @@ proof fn rounding_up_is_enough(busy: Ratio, needed: Int, stations: Int, load: Ra
   require 0 <= needed * busy.bottom - busy.top < busy.bottom, stations > 0
   require load.equals(busy.over(Ratio { top: stations, bottom: 1 }))
   claim load.is_at_most(Ratio.one()) == (needed <= stations)
-
-  prove load.is_at_most(Ratio.one()) == (busy.top <= stations * busy.bottom)
 }
 
 proof fn idle_takes_no_time(process: Process, good_parts: Ratio, calendar: Calendar, busy: Ratio) {
@@ -40,5 +38,4 @@ proof fn idle_takes_no_time(process: Process, good_parts: Ratio, calendar: Calen
   claim (busy.top == 0) == (time_for_each(process).top == 0)
 
   prove demand.starts_for(:process(process), good_parts).top > 0
-  prove (busy.top == 0) == (load_on_one(process, good_parts, calendar).top == 0)
 }

@@ -37,8 +37,6 @@ pub proof fn quotient_of_equals(a: Ratio, b: Ratio, c: Ratio, d: Ratio) {
   prove every quotient: Ratio {
     if quotient.times(b).equals(a) { quotient.equals(c.over(d)) }
   } by {
-    product_of_equals(quotient, b, quotient, d)
-    equality_is_transitive(quotient.times(d), quotient.times(b), a)
     equality_is_transitive(quotient.times(d), a, c)
   }
 }
