@@ -19,3 +19,27 @@ expect_lead_time() {
 piles 'i - 1' | expect_lead_time '50,000 days'
 piles '0' | expect_lead_time '1 day'
 piles 'int(i / 2)' | expect_lead_time '16 days'
+
+# Describes a line of processes, where number i works for i seconds. The arguments are how many
+# there are, and their scrap.
+processes() {
+  awk "BEGIN {
+    print \"customer S0\ndemand 10 per day\"
+    for (i = 1; i <= $1; i++) {
+      print \"process S\" i \"\nwork \" i \" s\nfeeds S\" (i - 1) \"\ntold by S0\"
+      print \"stations 2\nuptime 80%\nscrap $2\nchangeover 30 min every 400\"
+    }
+  }"
+}
+
+expect_text() {
+  grep -qF -- "$2" "$1" || { echo "expected '$2' in $1"; exit 1; }
+}
+
+processes 50000 0% | "$PROGRAM" --loads -o map.svg > loads.csv 2> err
+expect_text loads.csv 'S50000,10,10,2880,22,2,1085.17'
+expect_text map.svg 'The bottleneck is S50000, which limits deliveries to ≈0.92 a day.'
+
+# Each process doubles the demand, so the last one starts 10 × 2^1000 parts.
+processes 1000 50% | "$PROGRAM" --loads -o map.svg > loads.csv 2> err
+grep -qE '^S1000,[0-9]{302},10715086[0-9]{285}6680693760,' loads.csv
