@@ -29,12 +29,12 @@ Options is cli.Cli { file as "FILE", out as "-o --out MAP.svg" }
 // The ways that a run can fail. Each one holds the message for the user.
 type Failure = mistaken(Text) | cannot_start(Text) | write_failed(Text)
 
-// A description that's refused gets no map, and nothing else is written over an old one.
+// A description that's refused gets no map or table, and nothing else is written over an old map.
 claim before io.save_or_print(_, _) { reader.read returned _ }
 claim never uses files except [files.read, io.save_or_print]
 claim never uses Stdout except [cli.read, cli.report, io.save_or_print]
 
-// No table is printed after a failure to save the map.
+// The map is drawn before anything is written, and no table follows a failure to save it.
 claim before io.save_or_print(_, _) { io.save_or_print never failed }
 claim before drawing.draw(_, _) { io.save_or_print never called }
 
