@@ -1,4 +1,6 @@
 // These tests read the finished SVG, and use none of the layout's own positions.
+import codec
+import sha256
 import ./figures
 import ./fraction { Positive, whole }
 import ./model { Model }
@@ -31,6 +33,15 @@ test "the chair's timeline follows its legs, and leaves out its cushions" {
   ]
   expect map.all("totals")[0].words()
     == ["Waiting", "15 days", "Working", "10 min", "Lead time", "≈15.02 days"]
+}
+
+const bicycle: [u8] = embed "../examples/bicycle.vsm"
+
+// The hashes are of the maps that were drawn before a process could have those lines.
+test "a factory with no stations, uptime, scrap or changeover keeps its map, byte for byte" {
+  (description, hash) = each((chair, "7c043c1a9667b526"), (bicycle, "7dd08b97c7fa3c18"))
+  factory = reader.read(description.utf8_lossy())
+  expect codec.hex(sha256.sha256(draw(factory, analysis.analyze(factory)))).starts_with(hash)
 }
 
 const stool: [u8] = embed "../examples/stool.vsm"
