@@ -1,17 +1,15 @@
 # Notes
 
 ## Open questions
-- **Should the table guard against formulas?** A spreadsheet may run a name that starts with `=`,
-  `+`, `-` or `@`. Here such a name is written as it is, since the usual guard, a `'` in front, would
-  change it.
+None.
 
 ## Rules that must always hold
 1. The demand for a part is exactly what its users need: their starts times the quantity in each,
    with nothing rounded on the way. A process starts its demand ÷ (1 − scrap).
 2. A stock pile waits as many days as it takes the demand for that part to use it up.
-3. The lead time is the time along one real branch, and no other branch takes longer. Parallel
-   branches are never added together.
-4. Every timeline step sits beneath the process or stock pile that it describes.
+3. The lead time is the time along one real branch, counting its supplier's delivery time, and no
+   other branch takes longer. Parallel branches are never added together.
+4. Every timeline step sits beneath the process, stock pile or supplier that it describes.
 5. A process is flagged about its instructions if nobody tells it what to make, or if several do,
    and never otherwise. It's marked as overloaded just when its load, unrounded, is over 100%.
 6. The map can be read: material moves to the right beneath the flow of orders, no box covers
@@ -25,6 +23,10 @@
     is overloaded, and at any more the bottleneck is.
 11. A description with no `stations`, `uptime`, `scrap` or `changeover` line gets a map and warnings
     that say nothing of starts, takt, load or a bottleneck.
+12. Waiting and working add up to the lead time exactly.
+13. A delivery time changes no demand, load or warning.
+14. A description with no `delivery` line gets a map that says nothing of a delivery time, and has
+    no step for a supplier.
 
 ## Other rules
 - Only a process's own senders count for its flag. An instruction needn't lead back to the customer,
@@ -42,7 +44,9 @@
 - A card gives takt as a time, such as "5 min 20 s". A load just over 100% reads "≈100%" there and
   100 in the table, and is still overloaded.
 - A process with no `stations` line is never overloaded or the bottleneck, however many it needs.
-- Suppliers and the customer take no time, and have no timeline step.
+- The customer takes no time, and has no timeline step.
+- A shared supplier has one delivery time for all its users, whatever their quantities. Its dashed
+  cards don't repeat it.
 - If branches tie for slowest, the one whose start is listed first wins. If they start at the same
   shared part, its first `feeds` line wins.
 - If piles tie for the longest wait, the header names the one that a part reaches first.
