@@ -48,6 +48,9 @@ test "a name is quoted only for a comma or a double quote, and has no control co
     ("\"A\" line", "\"\"\"A\"\" line\""),
     ("Ann's 溶接; ≈1", "Ann's 溶接; ≈1"),
     ("+5 V test", "+5 V test"),
+    ("=Fit", "=Fit"),
+    ("-40 soak", "-40 soak"),
+    ("@Dock", "@Dock"),
     ("\u{1B}[31mRed\u{9B}", "\u{FFFD}[31mRed\u{FFFD}"),
   )
   expect table_for(
