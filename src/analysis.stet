@@ -142,7 +142,7 @@ fn totals(branch: [Size], stages: [Stage], days: [Fraction]) -> (Fraction, Fract
         )
         waiting = waiting.plus(here)
       }
-      :supplier | :customer(_) => {}
+      :supplier(_) | :customer(_) => {}
     }
   }
 
@@ -155,7 +155,7 @@ pub spec fn is_time_at(role: Role, demand: Positive, calendar: Calendar, days: F
     :stock(count) => days.exact().times(demand.exact()).equals(count.exact())
     :process(process) =>
       days.exact().times(calendar.day_seconds.exact()).equals(process.seconds.exact())
-    :supplier | :customer(_) => days.exact().top == 0
+    :supplier(_) | :customer(_) => days.exact().top == 0
   }
 }
 
@@ -165,6 +165,6 @@ fn days_at(role: Role, demand: Positive, calendar: Calendar) -> Fraction {
   match role {
     :stock(count) => count.over(demand)
     :process(process) => process.seconds.over(calendar.day_seconds)
-    :supplier | :customer(_) => whole(0)
+    :supplier(_) | :customer(_) => whole(0)
   }
 }

@@ -74,7 +74,11 @@ fn stage_card(at: Size, factory: Factory, analysis: Analysis) -> Card {
       :remark("÷ {rate}"),
       :result(figures.counted(analysis.days[at], "day")),
     ])
-    :supplier => new_card(:company, stage.name, [:remark("Supplies {rate}")])
+    :supplier(none) => new_card(:company, stage.name, [:remark("Supplies {rate}")])
+    :supplier(some(days)) => new_card(:company, stage.name, [
+      :remark("Supplies {rate}"),
+      :result("Delivers in {figures.counted(days, "day")}"),
+    ])
     :customer(_) => new_card(:company, stage.name, [:result("Buys {rate}")])
   }
 

@@ -49,3 +49,25 @@ test "a card grows to hold a long word and its flag" {
   expect card.width() > lettering.width("Electrogalvanizing/passivation", heading_font)
   expect card.height() == Card { ..card, flag: none }.height() + flag_height
 }
+
+test "a supplier shows its delivery time in days, as a pile does" {
+  (time, shown) = each(
+    ("10 days", "10 days"),
+    ("1/5 week", "1 day"),
+    ("1/3 day", "≈0.33 days"),
+    ("0 weeks", "0 days"),
+    ("300 weeks", "1,500 days"),
+  )
+  factory = reader.read("""
+    customer Shop
+      demand 100 per day
+    stock Coils
+      count 500
+      feeds Shop
+    supplier Mill
+      delivery {time}
+      feeds Coils
+    """)
+  expect card_for(:stage(2), factory, analysis.analyze(factory)).lines
+    == [:remark("Supplies 100 a day"), :result("Delivers in {shown}")]
+}

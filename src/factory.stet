@@ -29,7 +29,7 @@ pub data Process {
 }
 
 pub type Role =
-  | supplier
+  | supplier(delivery_days: Fraction?)
   | process(Process)
   | stock(count: Fraction)
   | customer(daily_demand: Positive)

@@ -132,6 +132,31 @@ test "a share or a number of stations that can't be is a mistake" with scenarios
   })
 }
 
+test "a delivery time that's malformed, repeated or out of place is a mistake" with scenarios {
+  plant = """
+    customer Shop
+      demand 100 per day
+    stock Coils
+      count 500
+      feeds Shop
+    supplier Mill
+      feeds Coils
+    """
+  (lines, message) = each(
+    ("delivery 10", "line 8: expected days or weeks, as in \"10 days\" or \"2 weeks\""),
+    ("delivery 48 h", "line 8: expected days or weeks, as in \"10 days\" or \"2 weeks\""),
+    ("delivery 1 week\ndelivery 1 day", "line 9: \"delivery\" was already given on line 8"),
+    (
+      "delivery 1/2 day\nprocess Pack\ndelivery 2 days\nwork 1 min\nfeeds Shop",
+      "line 10: \"delivery\" belongs under a supplier",
+    ),
+  )
+  with_tool(() => {
+    expect run_command("", input: "{plant}\n{lines}\n")
+      == CommandResult { exit_code: 1, stderr: "vsm: {message}\n" }
+  })
+}
+
 const heading = "process,demand,starts,takt_seconds,stations_needed,stations,load_percent\n"
 
 test "--loads prints a table in place of the map, with the map's warnings" with scenarios {

@@ -11,7 +11,7 @@ pub table Kind | keywords: List<Keyword> {
   preamble     | [:title, :day, :week, :month]
   customer     | [:demand]
   planner      | [:told_by]
-  supplier     | [:feeds, :told_by]
+  supplier     | [:delivery, :feeds, :told_by]
   process      | [:work, :stations, :uptime, :scrap, :changeover, :feeds, :told_by]
   stock        | [:count, :feeds]
 }
@@ -28,6 +28,7 @@ pub table Keyword | spelling: Str | may_repeat: Bool {
   scrap           | "scrap"       | false
   changeover      | "changeover"  | false
   count           | "count"       | false
+  delivery        | "delivery"    | false
   feeds           | "feeds"       | true
   told_by         | "told by"     | true
 }

@@ -66,5 +66,5 @@ test "a line that's malformed or out of place is refused" {
   expect mistake_in("stock a\ncounts 5")
     == "2: a line can't start with \"counts\". Use one of: customer, planner, supplier, process, "
       + "stock, title, day, week, month, demand, work, stations, uptime, scrap, changeover, "
-      + "count, feeds, told by"
+      + "count, delivery, feeds, told by"
 }

@@ -128,7 +128,8 @@ fn flow_order(sections: [Section], links: [Links]) -> List<Int> {
 
 fn role(section: Section, calendar: Calendar) -> Role {
   match section.kind {
-    :supplier => :supplier
+    :supplier =>
+      :supplier(section.detail(:delivery).map(detail => values.delivery_days(detail, calendar)))
     :process => :process(process(section))
     :stock => {
       detail = required(section, :count)

@@ -85,6 +85,11 @@ test "only a process has stations, uptime, scrap or a changeover" {
     == "6: \"{line.cut(' ').0}\" belongs under a process"
 }
 
+test "only a supplier has a delivery time" {
+  above = each("", "customer A", "planner A", "process A", "stock A")
+  expect mistake_in("{above}\ndelivery 2 days") == "2: \"delivery\" belongs under a supplier"
+}
+
 test "a word that the program uses for itself opens no section" {
   expect mistake_in("{shop}preamble A").starts_with("3: a line can't start with \"preamble\"")
 }

@@ -91,6 +91,16 @@ pub fn daily_demand(detail: Detail, calendar: Calendar) -> Positive {
     else fail detail.mistake("demand has to be more than 0, or stock would wait forever")
 }
 
+// Reads a time such as "10 days" or "1.5 weeks", and returns it in working days.
+pub fn delivery_days(detail: Detail, calendar: Calendar) -> Fraction {
+  (amount, unit) = number_and_unit(detail)
+  match unit {
+    "day" | "days" => amount
+    "week" | "weeks" => amount.times(calendar.week_days)
+    else => fail detail.mistake("expected days or weeks, as in \"10 days\" or \"2 weeks\"")
+  }
+}
+
 pub fn stations(detail: Detail) -> Stations {
   Stations.of(number(detail.value, detail))
     else fail detail.mistake("stations has to be a whole number of at least 1")

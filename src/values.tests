@@ -81,6 +81,30 @@ test "demand is spread over the working days of its period" {
   expect daily_demand(given(each("0 per day", "50", "50 per year")), six_days) fails Mistake { .. }
 }
 
+test "a delivery time is in the factory's working days or weeks" {
+  six_days = calendar_in("day 10 h\nweek 6 days")
+  expect delivery_days(given(each("10 days", "10 day", "20/2 days")), six_days) == whole(10)
+  expect delivery_days(given(each("1.5 weeks", "3/2 week")), six_days) == whole(9)
+  expect delivery_days(given(each("0 days", "0 weeks")), six_days) == whole(0)
+  expect delivery_days(given("1 week"), calendar_in("week 5.5 days")) == whole(11).over(whole(2))
+}
+
+test "a delivery time in any other form is a mistake" {
+  value = each(
+    "10",
+    "days",
+    "10days",
+    "10 Days",
+    "-1 days",
+    "1/0 days",
+    "48 h",
+    "1 month",
+    "10 working days",
+    "1 week 2 days",
+  )
+  expect delivery_days(given(value), calendar_in("")) fails Mistake { line: 7, .. }
+}
+
 test "a percentage is any number and then %, with or without a space" {
   expect scrap(given(each("12.5%", "12.5 %", "25/2%"))) == whole(1).over(whole(8))
   expect scrap(

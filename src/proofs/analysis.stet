@@ -27,7 +27,7 @@ proof fn totals_fill_branch(
   match stages[first].role {
     :stock(_) => more_waiting(waiting, work, total, day, here)
     :process(process) => more_work(waiting, work, total, day, here, process.seconds.exact())
-    :supplier | :customer(_) => more_work(waiting, work, total, day, here, Ratio.zero())
+    :supplier(_) | :customer(_) => more_work(waiting, work, total, day, here, Ratio.zero())
   }
 }
 
