@@ -96,12 +96,16 @@ pub spec fn work_along(branch: [Size], stages: [Stage]) -> Ratio {
   }
 }
 
-// The days of waiting in a branch's piles.
+// The days of waiting for a branch's supplier, and in its piles.
 pub spec fn waiting_along(branch: [Size], stages: [Stage], days: [Fraction]) -> Ratio {
   first = branch.first() else return Ratio.zero()
   rest = waiting_along(branch[1..], stages, days)
   here = days.get(first) else return rest
-  if stages.get(first)?.role is some(:stock(_)) { rest.plus(here.exact()) } else { rest }
+  if stages.get(first)?.role is some(:supplier(_) | :stock(_)) {
+    rest.plus(here.exact())
+  } else {
+    rest
+  }
 }
 
 // Compares them in seconds.
@@ -132,7 +136,7 @@ fn totals(branch: [Size], stages: [Stage], days: [Fraction]) -> (Fraction, Fract
         )
         work = work.plus(seconds)
       }
-      :stock(_) => {
+      :supplier(_) | :stock(_) => {
         here = days[at]
         proof fraction.sum_of_equals(
           waiting.exact(),
@@ -142,20 +146,22 @@ fn totals(branch: [Size], stages: [Stage], days: [Fraction]) -> (Fraction, Fract
         )
         waiting = waiting.plus(here)
       }
-      :supplier(_) | :customer(_) => {}
+      :customer(_) => {}
     }
   }
 
   (work, waiting)
 }
 
-// A pile waits just long enough for the demand to use it up, and work fills its share of a day.
+// A pile waits just long enough for the demand to use it up, and work fills its share of a day. A
+// supplier takes its delivery time, whatever the demand.
 pub spec fn is_time_at(role: Role, demand: Positive, calendar: Calendar, days: Fraction) -> Bool {
   match role {
     :stock(count) => days.exact().times(demand.exact()).equals(count.exact())
     :process(process) =>
       days.exact().times(calendar.day_seconds.exact()).equals(process.seconds.exact())
-    :supplier(_) | :customer(_) => days.exact().top == 0
+    :supplier(some(delivery)) => days == delivery
+    :supplier(none) | :customer(_) => days.exact().top == 0
   }
 }
 
@@ -165,6 +171,7 @@ fn days_at(role: Role, demand: Positive, calendar: Calendar) -> Fraction {
   match role {
     :stock(count) => count.over(demand)
     :process(process) => process.seconds.over(calendar.day_seconds)
-    :supplier(_) | :customer(_) => whole(0)
+    :supplier(some(delivery)) => delivery
+    :supplier(none) | :customer(_) => whole(0)
   }
 }

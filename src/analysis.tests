@@ -43,6 +43,27 @@ test "scrap empties a pile sooner, so another branch may become slowest" {
   expect found.lead_time.days == whole(u64(days))
 }
 
+test "a delivery time counts toward its own branch, and two are never added together" {
+  (delivery, start, days) = each((4, "Tannery", 9), (5, "Mill", 9), (20, "Mill", 24))
+  factory = reader.read("""
+    customer Shop
+      demand 10 per day
+    supplier Mill
+      delivery {delivery} days
+      feeds Tubes
+    stock Tubes
+      count 40
+      feeds Shop
+    supplier Tannery
+      delivery 9 days
+      feeds Shop
+    """)
+  found = analyze(factory)
+
+  expect factory.stages[found.lead_time.branch[0]].name == start
+  expect found.waiting_days == whole(u64(days)) and found.lead_time.days == found.waiting_days
+}
+
 // The model walks every way to the customer, in floats, and shares nothing with the program.
 fn model_demand(items: [Item], at: Int) -> F64 {
   if at == 0 { return 6.0 }
@@ -63,6 +84,8 @@ fn model_days(items: [Item], at: Int) -> F64 {
   slowest + match items[at].kind {
     some(:process) => amount / 8.0
     some(:stock) => amount / model_demand(items, at)
+    some(:supplier) if items[at].delivery is some(time) => F64(time.halves)
+      * if time.unit is :week | :weeks { 2.5 } else { 0.5 }
     else => 0.0
   }
 }

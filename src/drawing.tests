@@ -117,9 +117,13 @@ test "each step is beneath its own card, with no card between them" (drawn: List
 
   for step in steps {
     card = map.card(step.name())
-    expect card.class is "process" | "stock"
     [label] = step.labels else panic("a step has one label")
-    expect card.words().has(label.words)
+    if card.class == "company" {
+      expect step == steps[0] and card.words().has("Delivers in {label.words}")
+    } else {
+      expect card.class is "process" | "stock" and card.words().has(label.words)
+    }
+
     expect bar(step).middle() == label.area.middle() == card.labels[0].area.middle()
     expect map.page.holds(step.area()) and cards.all(area => area.bottom < step.area().top)
 
@@ -130,7 +134,7 @@ test "each step is beneath its own card, with no card between them" (drawn: List
     expect tint.left <= label.area.left and label.area.right <= tint.right
 
     // A pile has no border to compare with.
-    if card.class == "process" {
+    if card.class != "stock" {
       expect tint.left == card.area().left and tint.right == card.area().right
     }
   }
@@ -139,7 +143,7 @@ test "each step is beneath its own card, with no card between them" (drawn: List
 test "the timeline is one line, high for waiting and low for work" (drawn: List<Sample>) {
   map = drawn_from(samples.describe(samples.items(drawn)))
   steps = map.all("step")
-  is_wait = steps.map(step => map.card(step.name()).class == "stock")
+  is_wait = steps.map(step => map.card(step.name()).class is "stock" | "company")
   for at in 1..steps.size {
     from = Spot { x: bar(steps[at - 1]).right, y: level(steps[at - 1]) }
     to = Spot { x: bar(steps[at]).left, y: level(steps[at]) }
@@ -162,13 +166,15 @@ test "the steps and totals are the slowest branch's" (drawn: List<Sample>, varia
     match plain.items[at].kind {
       some(:process) => (plain.items[at].name, figures.clock_time(plain.seconds_along([at])))
       some(:stock) => (plain.items[at].name, figures.counted(plain.days(at), "day"))
+      some(:supplier) if plain.items[at].delivery is not none =>
+        (plain.items[at].name, figures.counted(plain.days(at), "day"))
       else => none
     }
   })
 
   expect map.all("totals")[0].words() == [
     "Waiting",
-    figures.counted(plain.days_along(plain.piles(branch)), "day"),
+    figures.counted(plain.days_along(plain.waits(branch)), "day"),
     "Working",
     figures.clock_time(plain.seconds_along(branch)),
     "Lead time",
@@ -262,6 +268,10 @@ fn expected_words(plain: Model, at: Int) -> Text {
     some(:process) => process_words(plain, at)
     some(:stock) => " {item.amount} in stock ÷ {demand} {figures.counted(plain.days(at), "day")}"
     some(:planner) => ""
+  }
+
+  if item.delivery is not none {
+    words += " Delivers in {figures.counted(plain.days(at), "day")}"
   }
 
   if not item.senders.is_empty() { words += " TOLD BY" }

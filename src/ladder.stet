@@ -37,7 +37,7 @@ pub fn draw(steps: [Step], factory: Factory, figured: Analysis) -> Html {
   Html.join(parts)
 }
 
-// The label is one that the card above has too, so it fits the card's width.
+// The label's words are on the card above too, so it fits the card's width.
 fn draw_step(step: Step, factory: Factory, figured: Analysis) -> Html {
   claim svg.rectangle called
   claim before svg.rectangle(left, top, right, bottom, _) {

@@ -78,6 +78,10 @@ pub fn Model.days(self, at: Int) -> Fraction {
   match @items[at].kind {
     some(:process) => amount.over(whole(@variation.day_hours))
     some(:stock) => amount.over(@demand(at))
+    some(:supplier) if @items[at].delivery is some(time) => {
+      unit_days = if time.unit is :week | :weeks { @variation.week_days } else { 1 }
+      whole(u64(time.halves) * unit_days).over(whole(2))
+    }
     else => whole(0)
   }
 }
@@ -95,6 +99,10 @@ pub fn Model.seconds_along(self, branch: [Int]) -> Fraction {
 
 pub fn Model.piles(self, branch: [Int]) -> List<Int> {
   branch.filter(at => @items[at].kind == :stock)
+}
+
+pub fn Model.waits(self, branch: [Int]) -> List<Int> {
+  branch.filter(at => @items[at].kind == :stock or @items[at].delivery is not none)
 }
 
 // Every way from an item to the customer, in the order of the `feeds` lines. A planner has none.

@@ -13,6 +13,7 @@ pub data Sample {
   second_user: Small?,
   senders: (Small?, Small?, Small?),
   extras: Extras,
+  delivery: Delivery?,
 }
 
 // The lines that a process may leave out.
@@ -42,6 +43,9 @@ pub table ScrapShare | text: Str | top: u64 | bottom: u64 {
   half               | "50%"     | 1        | 2
 }
 
+pub data Delivery { halves: Small, unit: DeliveryUnit }
+pub type DeliveryUnit = day | days | week | weeks
+
 pub type SampleKind = process | stock | supplier | planner
 
 pub table Quantity | text: Str | top: Int | bottom: Int {
@@ -60,6 +64,7 @@ pub data Item {
   feeds: List<(Int, Quantity)> = [],
   senders: List<Int> = [],
   extras: Extras = Extras {},
+  delivery: Delivery? = none,
 }
 
 pub fn items(samples: [Sample]) -> List<Item> {
@@ -86,6 +91,7 @@ pub fn items(samples: [Sample]) -> List<Item> {
     }
 
     if sample.kind is :process { item.extras = sample.extras }
+    if sample.kind is :supplier { item.delivery = sample.delivery }
     if sample.kind is :process | :stock { users.push(at) }
     found.push(item)
   }
@@ -150,6 +156,7 @@ pub fn describe(factory: [Item], variation: Variation = Variation {}) -> Text {
     if item.kind == :process { text += "work {item.amount} h\n" }
     text += item.extras.lines()
     if item.kind == :stock { text += "count {item.amount}\n" }
+    if item.delivery is some(time) { text += "delivery {time.halves}/2 {time.unit.name}\n" }
     for (user, quantity) in item.feeds { text += "feeds {factory[user].name}: {quantity.text}\n" }
     for sender in item.senders { text += "told by {factory[sender].name}: list\n" }
   }

@@ -15,11 +15,11 @@ pub spec fn is_beneath(step: Step, box: Box) -> Bool {
   step.left == box.left and step.right == box.right and step.y > box.bottom
 }
 
-// Suppliers and the customer are outside the factory, and get no step.
+// The customer gets no step, and nor does a supplier that gives no delivery time.
 pub fn steps(branch: [Size], stages: [Stage], boxes: [Box]) -> List<Step> {
   require stages.size <= boxes.size, every at in branch { at < stages.size }
   claim result.map(step => step.stage)
-    == branch.filter(at => stages[at].role is :process(_) | :stock(_))
+    == branch.filter(at => stages[at].role is :process(_) | :stock(_) | :supplier(some(_)))
   claim every step in result {
     step.stage < stages.size
       and is_beneath(step, boxes[step.stage])
@@ -27,7 +27,7 @@ pub fn steps(branch: [Size], stages: [Stage], boxes: [Box]) -> List<Step> {
   }
 
   top = floor(boxes) + clearance
-  branch.filter(at => stages[at].role is :process(_) | :stock(_)).map(at => {
+  branch.filter(at => stages[at].role is :process(_) | :stock(_) | :supplier(some(_))).map(at => {
     is_work = stages[at].role is :process(_)
     Step {
       stage: at,

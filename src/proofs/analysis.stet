@@ -25,9 +25,9 @@ proof fn totals_fill_branch(
   day = calendar.day_seconds.exact()
   prove lead_time.days_along(branch, days) == here.plus(total)
   match stages[first].role {
-    :stock(_) => more_waiting(waiting, work, total, day, here)
+    :supplier(_) | :stock(_) => more_waiting(waiting, work, total, day, here)
     :process(process) => more_work(waiting, work, total, day, here, process.seconds.exact())
-    :supplier(_) | :customer(_) => more_work(waiting, work, total, day, here, Ratio.zero())
+    :customer(_) => more_work(waiting, work, total, day, here, Ratio.zero())
   }
 }
 
