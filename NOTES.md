@@ -49,7 +49,7 @@ None.
   cards don't repeat it.
 - If branches tie for slowest, the one whose start is listed first wins. If they start at the same
   shared part, its first `feeds` line wins.
-- If piles tie for the longest wait, the header names the one that a part reaches first.
+- If waits tie for the longest, the header names the one that a part reaches first.
 - A shared part waits by its total demand. It's drawn in full on its slowest way to the customer,
   and each of its other users gets a dashed card that points there.
 - A planner stands as far left as lets its orders move backward, and the customer moves right to

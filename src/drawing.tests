@@ -197,8 +197,8 @@ test "the header sums up the slowest branch" (drawn: List<Sample>, variation: Va
 
   share = work.over(Positive.of(days.times(day)) else panic("Pack takes an hour"))
   var details = "Work is {figures.number(share.times(whole(100)))}% of the lead time. "
-  piles = plain.piles(branch).filter(at => plain.items[at].amount > 0)
-  if piles.first_where(at => piles.all(other => plain.days(other).is_at_most(plain.days(at))))
+  waits = plain.waits(branch).filter(at => not plain.days(at).is_zero())
+  if waits.first_where(at => waits.all(other => plain.days(other).is_at_most(plain.days(at))))
       is some(at) {
     wait = figures.counted(plain.days(at), "day")
     details += "The longest wait on the slowest branch is {wait}, at {plain.items[at].name}. "

@@ -84,15 +84,15 @@ fn in_largest_unit(days: Fraction, calendar: Calendar) -> Span {
   :seconds(days.times(calendar.day_seconds))
 }
 
-// Whether a stage is a pile that waits longer than `limit`.
+// Whether a stage is a supplier or a pile, and a part waits there longer than `limit`.
 spec fn waits_longer(factory: Factory, figured: Analysis, at: Size, limit: Ratio) -> Bool {
   at < min(factory.stages.size, figured.days.size)
-    and factory.stages[at].role is :stock(_)
+    and factory.stages[at].role is :supplier(_) | :stock(_)
     and not figured.days[at].exact().is_at_most(limit)
 }
 
-// Returns the pile on the slowest branch that waits longest, or none if nothing there waits. A tie
-// goes to the pile that a part reaches first.
+// Returns the supplier or pile with the longest wait on the slowest branch, or none if nothing
+// there waits. A tie goes to the one that a part reaches first.
 fn longest_wait(factory: Factory, figured: Analysis) -> Size? {
   spec branch = figured.lead_time.branch
   claim if result is some(longest) {
@@ -111,15 +111,16 @@ fn longest_wait(factory: Factory, figured: Analysis) -> Size? {
       not waits_longer(factory, figured, branch[done], most.exact())
     }
 
-    invariant if longest is some(pile) {
-      branch.has(pile)
-        and waits_longer(factory, figured, pile, Ratio.zero())
-        and most == figured.days[pile]
+    invariant if longest is some(leader) {
+      branch.has(leader)
+        and waits_longer(factory, figured, leader, Ratio.zero())
+        and most == figured.days[leader]
     } else {
       most.exact() == Ratio.zero()
     }
 
-    if factory.stages[at].role is :stock(_) and not figured.days[at].is_at_most(most) {
+    is_wait = factory.stages[at].role is :supplier(_) | :stock(_)
+    if is_wait and not figured.days[at].is_at_most(most) {
       longest = at
       most = figured.days[at]
     }

@@ -59,6 +59,26 @@ test "the details name the longest wait" {
       + "A working day is 8 h, and a week is 5 days."
 }
 
+test "a supplier is the longest wait unless a pile waits longer" {
+  (delivery, longest) = each(
+    ("4 days", "4 days, at Mill"),
+    ("3 days", "3 days, at Mill"),
+    ("2.9999 days", "3 days, at Legs"),
+    ("0 days", "3 days, at Legs"),
+  )
+  factory = reader.read("""
+    customer Shop
+      demand 1 per day
+    stock Legs
+      count 3
+      feeds Shop
+    supplier Mill
+      delivery {delivery}
+      feeds Legs
+    """)
+  expect summarize(factory, analysis.analyze(factory)).details.contains(" branch is {longest}. ")
+}
+
 test "a factory that takes no time has no share of work" {
   found = header_for("0 s", "0")
   expect found.work_share is none and found.details == "A working day is 8 h, and a week is 5 days."

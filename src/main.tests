@@ -2,6 +2,7 @@
 import file_details
 import tasks
 import server/scenarios { CommandResult, read_file, run_command, start_command }
+import ./picture
 import ./samples { Sample, Variation }
 
 const chair: [u8] = embed "../examples/chair.vsm"
@@ -278,6 +279,105 @@ test "--loads -o - is a wrong option, whatever the description" with scenarios {
     expect result.exit_code == 2
       and result.stdout == ""
       and result.stderr.contains("-o needs a file")
+  })
+}
+
+// The timeline's steps, its totals, the headline and the details of the map that was saved.
+fn saved_summary() -> List<Text> {
+  map = picture.read(read_file("map.svg") else panic("the map was saved"))
+  steps = map.all("step").map(step => "{step.name()} {step.words()[0]}")
+  [
+    steps.join(", "),
+    map.all("totals")[0].words().join(" "),
+    map.loose.words()[1],
+    map.loose.words()[2],
+  ]
+}
+
+test "a delivery time opens the timeline, and adds to the lead time" with scenarios {
+  steel = """
+    customer Shop
+      demand 100 per day
+    process Stamp
+      work 4 min
+      feeds Shop
+      told by Shop
+    stock Coils
+      count 500
+      feeds Stamp
+    supplier Mill
+      delivery 10 days
+      feeds Coils
+      told by Shop: weekly order
+    """
+  with_tool(() => {
+    scenarios.write_file("steel.vsm", steel)
+    expect run_command("steel.vsm -o map.svg") == CommandResult {}
+    expect saved_summary() == [
+      "Mill 10 days, Coils 5 days, Stamp 4 min",
+      "Waiting 15 days Working 4 min Lead time ≈15.01 days",
+      "4 min of work takes about 3 weeks to deliver",
+      "Work is ≈0.056% of the lead time. The longest wait on the slowest branch is 10 days, at Mill. "
+        + "A working day is 8 h, and a week is 5 days.",
+    ]
+  })
+}
+
+test "a delivery's weeks are the factory's, and it wins a tie for the longest wait" with scenarios {
+  plant = """
+    week 6 days
+    customer Shop
+      demand 600 per week
+    supplier Mill
+      feeds Coils
+      delivery 1.5 weeks
+    stock Coils
+      count 2250
+      feeds Stamp: 2
+    process Stamp
+      work 3 min
+      scrap 20%
+      stations 1
+      feeds Shop
+      told by Shop
+    """
+  with_tool(() => {
+    expect run_command("--loads -o map.svg", input: plant)
+      == CommandResult { stdout: "{heading}Stamp,100,125,288,1,1,78.13\n" }
+    expect saved_summary() == [
+      "Mill 9 days, Coils 9 days, Stamp 3 min",
+      "Waiting 18 days Working 3 min Lead time ≈18.01 days",
+      "3 min of work takes about 3 weeks to deliver",
+      "Work is ≈0.035% of the lead time. The longest wait on the slowest branch is 9 days, at Mill. "
+        + "The bottleneck is Stamp, which limits deliveries to 128 a day. "
+        + "A working day is 8 h, and a week is 6 days.",
+    ]
+  })
+}
+
+test "a delivery time of 0 has a step, and isn't the longest wait" with scenarios {
+  plant = """
+    customer Shop
+      demand 2 per day
+    process =Fit
+      work 2 h
+      feeds Shop
+    supplier Mill
+      delivery 0 days
+      feeds =Fit
+    """
+  with_tool(() => {
+    expect run_command("--loads -o map.svg", input: plant) == CommandResult {
+      stdout: "{heading}=Fit,2,2,14400,1,,\n",
+      stderr: "vsm: warning: line 3: nobody tells \"=Fit\" what to make\n",
+    }
+
+    expect saved_summary() == [
+      "Mill 0 days, =Fit 2 h",
+      "Waiting 0 days Working 2 h Lead time 0.25 days",
+      "2 h of work takes 2 h to deliver",
+      "Work is 100% of the lead time. A working day is 8 h, and a week is 5 days.",
+    ]
   })
 }
 

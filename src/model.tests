@@ -97,10 +97,6 @@ pub fn Model.seconds_along(self, branch: [Int]) -> Fraction {
   whole(u64(branch.filter(at => @items[at].kind == :process).sum(at => @items[at].amount * 3600)))
 }
 
-pub fn Model.piles(self, branch: [Int]) -> List<Int> {
-  branch.filter(at => @items[at].kind == :stock)
-}
-
 pub fn Model.waits(self, branch: [Int]) -> List<Int> {
   branch.filter(at => @items[at].kind == :stock or @items[at].delivery is not none)
 }
