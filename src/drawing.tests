@@ -36,15 +36,16 @@ test "the chair's timeline follows its legs, and leaves out its cushions" {
 }
 
 const bicycle: [u8] = embed "../examples/bicycle.vsm"
+const stool: [u8] = embed "../examples/stool.vsm"
 
-// The hashes are of the maps that were drawn before a process could have those lines.
-test "a factory with no stations, uptime, scrap or changeover keeps its map, byte for byte" {
-  (description, hash) = each((chair, "7c043c1a9667b526"), (bicycle, "7dd08b97c7fa3c18"))
+// The hashes are of maps that were drawn before a supplier could have a delivery time. The first
+// two are also from before a process could have stations, uptime, scrap or a changeover.
+test "a description that has none of the newer lines keeps its map, byte for byte" {
+  (description, hash) =
+    each((chair, "7c043c1a9667b526"), (bicycle, "7dd08b97c7fa3c18"), (stool, "70c6d5b5a2a4e0a3"))
   factory = reader.read(description.utf8_lossy())
   expect codec.hex(sha256.sha256(draw(factory, analysis.analyze(factory)))).starts_with(hash)
 }
-
-const stool: [u8] = embed "../examples/stool.vsm"
 
 test "the stool's map shows its scrap, its overload and its bottleneck" {
   map = drawn_from(stool.utf8_lossy())

@@ -381,6 +381,21 @@ test "a delivery time of 0 has a step, and isn't the longest wait" with scenario
   })
 }
 
+test "a delivery time changes neither the table nor the warnings" (
+  drawn: List<Sample>,
+  variation: Variation,
+) with scenarios {
+  description = samples.describe(samples.items(drawn), variation)
+    + "supplier Mill\ndelivery 99 weeks\nfeeds Pack\n"
+  with_tool(() => {
+    result = run_command("--loads", input: description)
+    expect result.exit_code == 0
+
+    // A comment in its place keeps the numbers of the other lines.
+    expect run_command("--loads", input: description.replace("\ndelivery ", "\n# ")) == result
+  })
+}
+
 type HighByte = u8 where it >= 0x80
 
 test "a stray byte is reported with its line, wherever it is" (position: u16, stray: HighByte)

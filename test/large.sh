@@ -20,6 +20,14 @@ piles 'i - 1' | expect_lead_time '50,000 days'
 piles '0' | expect_lead_time '1 day'
 piles 'int(i / 2)' | expect_lead_time '16 days'
 
+# Supplier i delivers in i weeks, to a pile of its own.
+awk 'BEGIN {
+  print "customer S0\ndemand 10 per day"
+  for (i = 1; i <= 25000; i++) {
+    print "stock S" i "\ncount 10\nfeeds S0\nsupplier M" i "\ndelivery " i " weeks\nfeeds S" i
+  }
+}' | expect_lead_time '125,001 days'
+
 # Describes a line of processes, where number i works for i seconds. The arguments are how many
 # there are, and their scrap.
 processes() {
