@@ -1,5 +1,6 @@
 // Proves that the bottleneck's figure is just what the factory can deliver. Every demand and every
 // load is in proportion to the customer's demand, so the highest load is the first to pass 100%.
+// For the same reason, no delivery time can change a demand or a load.
 import ./analysis { Analysis, analyze }
 import ./bottleneck { Bottleneck, load_at }
 import ./capacity { is_load_of, is_overloaded, load_on, running_time, time_for_each }
@@ -7,13 +8,22 @@ import ./demand { is_demand_of, starts_for, taken_by }
 import ./factory { Calendar, Factory, Feed, Role, Stage, Stages }
 import ./fraction { Fraction, Positive, Ratio }
 
-spec fn differ_only_in_customer(one: [Stage], other: [Stage]) -> Bool {
-  one.size == other.size and every at in 1..one.size { one[at] == other[at] }
+// Only the customer's demand or a supplier's delivery time may differ.
+spec fn is_same_role(one: Role, other: Role) -> Bool {
+  one == other
+    or (one is :customer(_) and other is :customer(_))
+    or (one is :supplier(_) and other is :supplier(_))
+}
+
+spec fn have_same_flow(one: [Stage], other: [Stage]) -> Bool {
+  one.size == other.size and every at in 0..one.size {
+    is_same_role(one[at].role, other[at].role) and one[at].feeds == other[at].feeds
+  }
 }
 
 // `other` is the same factory, at any demand. The first demand in an analysis is the customer's.
 pub proof fn deliveries_are_limited(factory: Factory, other: Factory) {
-  require factory.calendar == other.calendar, differ_only_in_customer(factory.stages, other.stages)
+  require factory.calendar == other.calendar, have_same_flow(factory.stages, other.stages)
   claim if analyze(factory) returns before and analyze(other) returns after {
     if before.bottleneck is some(limit)
         and not after.demands[0].exact().is_at_most(limit.deliveries.exact()) {
@@ -38,6 +48,31 @@ pub proof fn deliveries_are_limited(factory: Factory, other: Factory) {
       wanted.exact(),
       before.bottleneck,
     )
+  }
+}
+
+// `other` is the same factory at the same demand, with any delivery times or none.
+pub proof fn delivery_times_change_no_load(factory: Factory, other: Factory) {
+  require factory.calendar == other.calendar, have_same_flow(factory.stages, other.stages)
+  require factory.stages[0].role == other.stages[0].role
+  claim if analyze(factory) returns before and analyze(other) returns after {
+    every at in 0..factory.stages.size {
+      after.demands[at].exact().equals(before.demands[at].exact())
+        and (after.loads[at] is none) == (before.loads[at] is none)
+        and load_at(after.loads, at).equals(load_at(before.loads, at))
+    }
+  }
+
+  if analyze(factory) returns before and analyze(other) returns after {
+    demands_scale(
+      factory.stages,
+      other.stages,
+      before.demands,
+      after.demands,
+      Ratio.one(),
+      factory.stages.size,
+    )
+    loads_scale(factory.stages, other.stages, factory.calendar, before, after, Ratio.one())
   }
 }
 
@@ -110,7 +145,7 @@ proof fn demands_scale(
   factor: Ratio,
   count: Int,
 ) {
-  require differ_only_in_customer(one, other), 1 <= count <= one.size
+  require have_same_flow(one, other), 1 <= count <= one.size
   require one.size == before.size == after.size
   require every at in 0..one.size {
     is_demand_of(one, before, at) and is_demand_of(other, after, at)
@@ -142,7 +177,7 @@ proof fn taken_scales(
   after: [Positive],
   factor: Ratio,
 ) {
-  require differ_only_in_customer(one, other), are_scaled(before, after, factor)
+  require have_same_flow(one, other), are_scaled(before, after, factor)
   claim taken_by(feeds, other, after).equals(taken_by(feeds, one, before).times(factor))
 
   if feeds.last() is some(feed) {
@@ -177,7 +212,7 @@ proof fn loads_scale(
   after: Analysis,
   factor: Ratio,
 ) {
-  require differ_only_in_customer(one, other), are_scaled(before.demands, after.demands, factor)
+  require have_same_flow(one, other), are_scaled(before.demands, after.demands, factor)
   require one.size == before.demands.size == before.loads.size == after.loads.size
   require every at, stage in one {
     is_load_of(stage.role, before.demands[at], calendar, before.loads[at])
@@ -211,7 +246,7 @@ proof fn load_scales(
   after: Fraction?,
   factor: Ratio,
 ) {
-  require role == other_role or (role is :customer(_) and other_role is :customer(_))
+  require is_same_role(role, other_role)
   require is_load_of(role, usual, calendar, before), is_load_of(other_role, wanted, calendar, after)
   require wanted.exact().equals(usual.exact().times(factor))
   claim (before is none) == (after is none)
