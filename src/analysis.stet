@@ -29,6 +29,13 @@ pub fn analyze(factory: Factory) -> Analysis {
 
   claim lead_time.is_slowest(factory.stages, result.days, result.lead_time)
 
+  // The customer is never promised a part sooner than any supplier delivers, on any branch.
+  claim every stage in factory.stages {
+    if stage.role is :supplier(some(delivery)) {
+      delivery.exact().is_at_most(result.lead_time.days.exact())
+    }
+  }
+
   spec branch = result.lead_time.branch
   claim result.work_seconds.exact().equals(work_along(branch, factory.stages))
   claim result.waiting_days.exact().equals(waiting_along(branch, factory.stages, result.days))

@@ -105,6 +105,13 @@ fn longest_wait(factory: Factory, figured: Analysis) -> Size? {
     every at in branch { not waits_longer(factory, figured, at, Ratio.zero()) }
   }
 
+  // A supplier can only be first on its branch, so it wins any tie.
+  claim if branch.first() is some(first) and waits_longer(factory, figured, first, Ratio.zero()) {
+    result == first or any at in branch {
+      waits_longer(factory, figured, at, figured.days[first].exact())
+    }
+  }
+
   var longest: Size? = none, most = whole(0)
   for index, at in figured.lead_time.branch {
     invariant every done in 0..index {
@@ -117,6 +124,10 @@ fn longest_wait(factory: Factory, figured: Analysis) -> Size? {
         and most == figured.days[leader]
     } else {
       most.exact() == Ratio.zero()
+    }
+
+    invariant if index > 0 and waits_longer(factory, figured, branch[0], Ratio.zero()) {
+      longest == branch[0] or not most.exact().is_at_most(figured.days[branch[0]].exact())
     }
 
     is_wait = factory.stages[at].role is :supplier(_) | :stock(_)

@@ -46,12 +46,14 @@ pub spec fn is_slowest(stages: [Stage], days: [Fraction], found: LeadTime) -> Bo
 pub fn find(stages: Stages, days: [Fraction]) -> LeadTime {
   require days.size == stages.size
   claim is_slowest(stages, days, result)
+  claim every here in days { here.exact().is_at_most(result.days.exact()) }
 
   onward = slowest_ways(stages, days)
   start = slowest_start(onward)
   branch = follow(onward, start)
   proof branch_takes_its_days(stages, days, onward, branch)
   proof none_is_slower(stages, days, onward, onward[start].days.exact())
+  proof no_stage_is_slower(stages, days, onward, onward[start].days.exact())
   proof nothing_feeds(stages, days, onward, start)
   LeadTime { days: onward[start].days, branch, onward }
 }
