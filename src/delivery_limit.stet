@@ -186,7 +186,6 @@ proof fn taken_scales(
     if feed.user < min(one.size, before.size) {
       (role, quantity) = (one[feed.user].role, feed.quantity.exact())
       (usual, wanted) = (before[feed.user].exact(), after[feed.user].exact())
-      prove starts_for(other[feed.user].role, wanted) == starts_for(role, wanted)
       starts_scale(role, usual, wanted, factor)
       sum_scales(
         taken_by(rest, one, before),

@@ -90,13 +90,11 @@ proof fn no_stage_is_slower(stages: Stages, days: [Fraction], onward: [Onward], 
   require days.size == stages.size, are_slowest_ways(stages, days, onward)
   require every at in 0..onward.size { onward[at].days.exact().is_at_most(most) }
   claim every at in 0..days.size { days[at].exact().is_at_most(most) } by {
-    prove is_slowest_way(stages, days, onward, at)
     if onward[at].next is some(next) {
       here = days[at].exact()
       rest = onward[next].days.exact()
       prove here.is_at_most(here.plus(rest))
       fraction.order_is_transitive(here, here.plus(rest), onward[at].days.exact())
-      fraction.order_is_transitive(here, onward[at].days.exact(), most)
     }
   }
 }
