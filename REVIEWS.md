@@ -41,3 +41,43 @@ These follow README.md or NOTES.md, but could hurt a user. The worst is first.
 Two things are only cosmetic. A word of 19 letters, all Щ and Ю, overflows its card, as README.md
 warns. And an order between a planner and a card in its own column can end a little to the right of
 where it starts, such as the customer's to a planner straight above it. Rule 6 says "left or down".
+
+## 2027-01-09, at 2f59144
+No bug found. This review looked where the one above didn't, and its seven points still stand.
+
+### What I tried
+- 2,500 random factories, with shuffled sections and odd days, weeks and months, against a separate
+  model in exact fractions. Every word on every card agreed, and so did the tooltips, the dashed
+  cards, the headline and the share of work. Orders moved backward with up to nine planners, and no
+  two unrelated lines ran together.
+- The bottleneck's exact figure, given back as the demand in 391 of those. It overloaded nothing,
+  and one part in 10^30 more always did.
+- 480 maps with English, German, Russian or Greek names, with each label measured in a browser. None
+  left its card, or was covered by a line or another label.
+- 28 ways to write a number, names in another case or with accents typed two ways, loops of
+  material, an empty timeline, UTF-16, and CR LF with a byte-order mark.
+- Each way to spell `-o`, paths through `..` and broken links, a 255-byte name, one that isn't UTF-8,
+  closed standard streams, a limit on file size, and a signal sent to each of 90 runs at about the
+  time of saving. Each of the 90 left the old map or the whole new one.
+- 100,000 warnings, to a reader that waited 12 s. None was lost.
+- Bills of materials ten levels deep, with shared parts and scrap given to 14 decimals, as a
+  spreadsheet gives it. They took 1.5 s at most. A single line of 200 such processes took 0.4 s, and
+  one of 1,000, which no factory has, took 27 s.
+
+### For the owner to decide
+The worst is first.
+
+1. **Two senders on one line hide competing instructions.** With planners Office and Sales,
+   `told by Office: daily list, Sales: rush list` gives no flag and no warning. All that follows the
+   first colon is taken as how Office tells, though the card does show those words.
+   `told by Office, Sales` is refused. README.md never says that each sender needs its own line.
+2. **Turkish names don't wholly ignore case.** With `stock Işık`, `feeds IŞIK` is refused with
+   "nothing is named", and the two spellings are accepted as separate piles. NOTES.md says that names
+   ignore case. That holds by Unicode's default rule, which pairs I with i and not with ı.
+3. **In a wider font, labels collide.** The map asks for Helvetica, Arial or Liberation Sans, and
+   README.md warns that widths are estimated. I switched examples/stool.vsm's map to DejaVu Sans, a
+   usual fallback on Linux. "Changeover" ran into "30 min every 250" and obscured the 3, and the
+   header reached the picture's edge.
+4. **An invisible direction mark in a name scrambles the header.** If the longest wait's name has an
+   unclosed U+202B, as pasted Hebrew might, the later phrases change places. With U+202E they're
+   written backward, so "480 a day" shows as "yad a 084". The figures on the cards stay right.
