@@ -396,6 +396,43 @@ test "a delivery time changes neither the table nor the warnings" (
   })
 }
 
+// A factory with two planners, whose one process has these lines from line 10 on.
+fn with_orders(lines: Str) -> Text {
+  """
+    customer Shop
+      demand 100 per day
+    planner Office
+      told by Shop
+    planner Sales
+      told by Shop
+    process Cut
+      work 1 min
+      feeds Shop
+      {lines}
+    """
+}
+
+test "two senders on one line are a mistake" with scenarios {
+  with_tool(() => {
+    expect run_command("", input: with_orders("told by Office: daily list, Sales: rush list"))
+      == CommandResult {
+        exit_code: 1,
+        stderr: "vsm: line 10: each sender needs its own line, so a second colon can only stand "
+          + "between digits, as in 6:30\n",
+      }
+  })
+}
+
+test "a time of day isn't a second sender" with scenarios {
+  plant = with_orders("told by Office: list at 6:30, by hand\ntold by Sales: rush list")
+  with_tool(() => {
+    expect run_command("--loads", input: plant) == CommandResult {
+      stdout: "{heading}Cut,100,100,288,1,,\n",
+      stderr: "vsm: warning: line 7: \"Cut\" gets competing instructions from \"Office\" and \"Sales\"\n",
+    }
+  })
+}
+
 type HighByte = u8 where it >= 0x80
 
 test "a stray byte is reported with its line, wherever it is" (position: u16, stray: HighByte)
