@@ -117,6 +117,49 @@ test "a slip on any line is refused, with that line's number" (
   expect mistake_in("# A comment\n\n{lines.join("\n")}").starts_with("{number}: ")
 }
 
+test "senders who share a line are refused, whoever they tell and whatever joins them" (
+  drawn: List<Sample>,
+  variation: Variation,
+) {
+  description = samples.describe(samples.items(drawn), variation)
+  lines = description.lines()
+  joint = each(", ", " and ", "; ", " at 6:30, ", "")
+  for at in 1..lines.size {
+    second = lines[at].strip_prefix("told by ") else continue
+    if not lines[at - 1].starts_with("told by ") { continue }
+    joined = "{lines[..at].join("\n")}{joint}{second}\n{lines[at + 1..].join("\n")}"
+    expect mistake_in(joined).starts_with("{at}: each sender needs its own line")
+  }
+}
+
+table Letter   | text: Str | is_digit: Bool {
+  colon        | ":"       | false
+  space        | " "       | false
+  word         | "é"       | false
+  six          | "6"       | true
+  arabic_three | "٣"       | true
+}
+
+test "the words after a sender are kept, unless a colon there lacks a digit on either side" (
+  drawn: List<Letter>,
+) {
+  // Every start of the list is tried, since a long one nearly always has a stray colon.
+  for size in 0..=drawn.size {
+    letters = drawn[..size]
+    means = letters.map(letter => letter.text).join("")
+    description = "{shop}process Cut\nwork 1 s\nfeeds Shop\ntold by Line 2:{means}\nplanner Line 2"
+
+    // Each digit is doubled, so that it can serve a colon on both of its sides.
+    shape = letters.map(letter => if letter.is_digit { "00" } else { letter.text }).join("")
+    if shape.count("0:0") == shape.count(":") {
+      expect read(description).stages[1].instructions
+        == [Instruction { sender: :planner(0), means: means.words().list().join(" ") }]
+    } else {
+      expect mistake_in(description).starts_with("6: each sender needs its own line")
+    }
+  }
+}
+
 test "a loop of material is refused, however long it is" (
   drawn: List<Sample>,
   variation: Variation,
