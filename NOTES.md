@@ -32,6 +32,7 @@ None.
 - Only a process's own senders count for its flag. An instruction needn't lead back to the customer,
   since planning to a forecast is common. So a process that's told by a planner whom nobody tells
   isn't flagged, and nor are two processes that only tell each other.
+- The digits around a colon in a `told by` line's words may be in any script. Only `:` is a colon.
 - Quantities multiply demand and not working time. The timeline follows one part through the
   factory, so it shows the work on one leg, and not on four.
 - Days and weeks are working ones, so "three weeks" is three working weeks.

@@ -97,6 +97,12 @@ fn follow(section: Section, keyword: Keyword, by_name: Map<Text, Size>) -> List<
   for detail in section.details {
     if detail.keyword != keyword { continue }
     (before, after) = detail.value.cut(':')
+    if keyword is :told_by and after is some(means) and has_stray_colon(means) {
+      fail detail.mistake(
+        "each sender needs its own line, so a second colon can only stand between digits, as in 6:30"
+      )
+    }
+
     name = before.trim()
     target =
       by_name.get(unicode.name_key(name)) else fail detail.mistake("nothing is named \"{name}\"")
@@ -108,6 +114,18 @@ fn follow(section: Section, keyword: Keyword, by_name: Map<Text, Size>) -> List<
   }
 
   links.values()
+}
+
+// A colon that isn't between two digits, as a time of day's is, may follow another sender's name.
+fn has_stray_colon(means: Str) -> Bool {
+  letters = means.char_list()
+  any at, letter in letters {
+    letter == ':' and not (is_digit_at(letters, at - 1) and is_digit_at(letters, at + 1))
+  }
+}
+
+fn is_digit_at(letters: [Char], at: Int) -> Bool {
+  letters.get(at) is some(letter) and unicode.is_digit(letter)
 }
 
 // Returns the sections that handle material, each after all that it feeds. The search starts from
