@@ -433,6 +433,78 @@ test "a time of day isn't a second sender" with scenarios {
   })
 }
 
+// What the saved map's header says from its bottleneck on, without the calendar.
+fn saved_limit() -> Text {
+  (_, some(rest)) = saved_summary()[3].cut_text("The bottleneck is ") else panic("it has one")
+  rest.cut_text(" A working day is ").0
+}
+
+test "the header says that a process with no stations was left out" with scenarios {
+  plant = """
+    customer Shop
+      demand 100 per day
+    process Weld
+      work 48 min
+      feeds Pack
+      told by Shop
+    process Pack
+      work 1 min
+      stations 1
+      feeds Shop
+      told by Shop
+    """
+  with_tool(() => {
+    expect run_command("--loads -o map.svg", input: plant)
+      == CommandResult { stdout: "{heading}Weld,100,100,288,10,,\nPack,100,100,288,1,1,20.83\n" }
+    expect saved_limit()
+      == "Pack, which limits deliveries to 480 a day. "
+        + "That leaves out 1 process with no stations given."
+  })
+}
+
+test "a process is left out if it takes any time, even just for changeovers" with scenarios {
+  plant = """
+    customer Shop
+      demand 0.125 per day
+    process Ship
+      work 0 s
+      feeds Shop
+      told by Shop
+    process Fit
+      work 1.500 h
+      stations 1
+      feeds Ship
+      told by Shop
+    process Cut
+      work 1 min
+      feeds Fit: 1.250
+      told by Shop
+    process Set
+      work 0 s
+      changeover 5 min every 4.5000
+      feeds Fit
+      told by Shop
+    stock Bars
+      count 4500.000
+      feeds Cut
+    """
+  with_tool(() => {
+    expect run_command("--loads -o map.svg", input: plant) == CommandResult {
+      stdout: """
+        {heading}Ship,0.13,0.13,230400,0,,
+        Fit,0.13,0.13,230400,1,1,2.34
+        Cut,0.16,0.16,184320,1,,
+        Set,0.13,0.13,230400,1,,
+
+        """,
+    }
+
+    expect saved_limit()
+      == "Fit, which limits deliveries to ≈5.33 a day. "
+        + "That leaves out 2 processes with no stations given."
+  })
+}
+
 type HighByte = u8 where it >= 0x80
 
 test "a stray byte is reported with its line, wherever it is" (position: u16, stray: HighByte)
