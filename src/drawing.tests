@@ -208,6 +208,11 @@ test "the header sums up the slowest branch" (drawn: List<Sample>, variation: Va
   if plain.bottleneck() is some((at, load)) {
     most = figures.number(whole(600).over(load))
     details += "The bottleneck is {plain.items[at].name}, which limits deliveries to {most} a day. "
+    details += match plain.left_out() {
+      0 => ""
+      1 => "That leaves out 1 process with no stations given. "
+      else => "That leaves out {plain.left_out()} processes with no stations given. "
+    }
   }
 
   details += "A working day is {variation.day_hours} h, "

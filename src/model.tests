@@ -56,6 +56,15 @@ pub fn Model.bottleneck(self) -> (Int, Positive)? {
   loaded.first_where(((_, load)) => loaded.all(((_, other)) => other.is_at_most(load)))
 }
 
+// How many processes have no `stations` line, and need at least one station.
+pub fn Model.left_out(self) -> Int {
+  List.filled_by(@items.size, at => at).count(at => {
+    @items[at].kind == :process
+      and @items[at].extras.stations is none
+      and whole(1).is_at_most(@stations_needed(at))
+  })
+}
+
 // Tries ever smaller steps, to find the most stations that are still too few.
 pub fn Model.stations_needed(self, at: Int) -> Fraction {
   if @load_with(at, whole(1)).is_zero() { return whole(0) }
