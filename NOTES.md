@@ -27,6 +27,8 @@ None.
 13. A delivery time changes no demand, load or warning.
 14. A description with no `delivery` line gets a map that says nothing of a delivery time, and has
     no step for a supplier.
+15. The header never names a bottleneck without saying how many processes that take time were left
+    out, if any were.
 
 ## Other rules
 - Only a process's own senders count for its flag. An instruction needn't lead back to the customer,

@@ -1,9 +1,11 @@
 // Finds the process that limits deliveries, given each stage's load.
+import ./capacity
 import ./factory { Stage }
 import ./fraction { Fraction, Positive, Ratio, whole }
 
-// `deliveries` is the most that the customer can get in a day.
-pub data Bottleneck { stage: Size, deliveries: Fraction }
+// `deliveries` is the most that the customer can get in a day. It may be less, because of the
+// `left_out` processes, which take time but have no load to compare.
+pub data Bottleneck { stage: Size, deliveries: Fraction, left_out: Size }
 
 // A stage with no load counts as having one of zero.
 pub spec fn load_at(loads: [Fraction?], at: Int) -> Ratio {
@@ -20,6 +22,12 @@ pub spec fn is_busiest(stages: [Stage], loads: [Fraction?], busiest: Size) -> Bo
   }
 }
 
+pub spec fn is_left_out(stage: Stage) -> Bool {
+  stage.role is :process(process)
+    and process.stations is none
+    and capacity.time_for_each(process).top > 0
+}
+
 pub spec fn is_bottleneck(
   stages: [Stage],
   loads: [Fraction?],
@@ -31,6 +39,7 @@ pub spec fn is_bottleneck(
   is_busiest(stages, loads, limit.stage)
     and load.top > 0
     and limit.deliveries.exact().times(load).equals(ordered.exact())
+    and limit.left_out == stages.count(stage => is_left_out(stage))
 }
 
 // `ordered` is the customer's daily demand. Returns none if no load is above zero.
@@ -61,5 +70,15 @@ pub fn find(stages: [Stage], loads: [Fraction?], ordered: Positive) -> Bottlenec
     }
   }
 
-  Bottleneck { stage: try busiest, deliveries: ordered.over(highest) }
+  Bottleneck {
+    stage: try busiest,
+    deliveries: ordered.over(highest),
+    left_out: stages.count(stage => lacks_stations(stage)),
+  }
+}
+
+fn lacks_stations(stage: Stage) -> Bool {
+  claim result == is_left_out(stage)
+
+  stage.role is :process(process) and process.stations is none and capacity.takes_time(process)
 }

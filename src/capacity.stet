@@ -66,6 +66,13 @@ pub fn is_overloaded(load: Fraction?) -> Bool {
   load is some(share) and not share.is_at_most(whole(1))
 }
 
+// Such a process needs at least one station, whatever its demand.
+pub fn takes_time(process: Process) -> Bool {
+  claim result == (time_for_each(process).top > 0)
+
+  not seconds_for_each(process).is_zero()
+}
+
 // Returns the fewest whole stations that can keep up, or 0 if the process takes no time.
 pub fn stations_needed(process: Process, good_parts: Positive, calendar: Calendar) -> Fraction {
   claim result.exact().bottom == 1 and result.is_zero() == (time_for_each(process).top == 0)

@@ -36,6 +36,10 @@ pub fn summarize(factory: Factory, figured: Analysis) -> Header {
   if figured.bottleneck is some(found) {
     (name, most) = (factory.stages[found.stage].name, figures.number(found.deliveries))
     sentences.push("The bottleneck is {name}, which limits deliveries to {most} a day.")
+    if found.left_out > 0 {
+      processes = found.left_out.with_noun("process", "processes")
+      sentences.push("That leaves out {processes} with no stations given.")
+    }
   }
 
   sentences.push(calendar_sentence(calendar, factory.demand_period))
