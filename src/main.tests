@@ -505,6 +505,33 @@ test "a process is left out if it takes any time, even just for changeovers" wit
   })
 }
 
+test "a point that may mark thousands is a mistake" with scenarios {
+  legs = "customer Shop\n  demand 100 per day\nstock Legs\n  count 4.500\n  feeds Shop\n"
+  stamp = """
+    customer Shop
+      demand 18400 per month
+    process Stamp
+      work 1 s
+      feeds Shop
+      told by Shop
+      changeover 1 h every 9.200
+    """
+  (plant, message) = each(
+    (
+      legs,
+      "line 4: the point in \"4.500\" may mark thousands or decimals, so write 4500 or 4.5000",
+    ),
+    (
+      stamp,
+      "line 7: the point in \"9.200\" may mark thousands or decimals, so write 9200 or 9.2000",
+    ),
+  )
+  with_tool(() => {
+    expect run_command(each("", "--loads"), input: plant)
+      == CommandResult { exit_code: 1, stderr: "vsm: {message}\n" }
+  })
+}
+
 type HighByte = u8 where it >= 0x80
 
 test "a stray byte is reported with its line, wherever it is" (position: u16, stray: HighByte)
