@@ -79,6 +79,78 @@ test "a demand or a count that isn't a number is refused, and so is no demand" {
     == "4: expected a number such as 4600, 1.5 or 1/3, and found \"4,500\""
 }
 
+// Each line that has a number, which goes in place of the N.
+table NumberLine  | text: Str                | counts_parts: Bool {
+  count           | "count N"                | true
+  daily_demand    | "demand N per day"       | true
+  weekly_demand   | "demand N per week"      | true
+  monthly_demand  | "demand N per month"     | true
+  batch           | "changeover 1 h every N" | true
+  changeover_time | "changeover N s every 9" | false
+  work            | "work N s"               | false
+  stations        | "stations N"             | false
+  uptime          | "uptime N%"              | false
+  scrap           | "scrap N%"               | false
+  quantity        | "feeds Shop: N"          | false
+  delivery        | "delivery N days"        | false
+  day             | "day N h"                | false
+  week            | "week N days"            | false
+  month           | "month N days"           | false
+}
+
+// A factory that has this line in place of its own, and the line's number.
+fn with_number(line: NumberLine, digits: Str) -> (Text, Int) {
+  var lines = """
+    day 8 h
+    week 5 days
+    month 20 days
+    {shop}process Cut
+    work 1 s
+    stations 1
+    uptime 90%
+    scrap 1%
+    changeover 1 h every 9
+    feeds Shop
+    stock Legs
+    count 1
+    feeds Cut
+    supplier Mill
+    delivery 1 day
+    feeds Legs
+    """.lines()
+    .map(text => "{text}")
+  at = lines.find_where(text => text.cut(' ').0 == line.text.cut(' ').0) else panic("it has each")
+  lines[at] = line.text.replace("N", digits)
+  (lines.join("\n"), at + 1)
+}
+
+// Returns the factory, or else the mistake.
+fn outcome(description: Str) -> (Factory?, Text) {
+  factory = read(description) catch e { return (none, "{e.line else 0}: {e.message}") }
+  (factory, "")
+}
+
+type Digit = u8 where it <= 9
+
+test "a number of parts is refused just when it looks like thousands, and no other number is" (
+  drawn: [Digit; 8],
+) {
+  (line, point, places) = (each(NumberLine.all), each(1..=4), each(2..=4))
+  digits = drawn[..point + places].map(digit => "{digit}").join("")
+  written = "{digits[..point]}.{digits[point..]}"
+  (description, number) = with_number(line, written)
+
+  // Where thousands have a point, it stands just where English has its one comma.
+  as_thousands = digits.to_int() else panic("they're digits")
+  if line.counts_parts and as_thousands.with_commas() == written.replace(".", ",") {
+    expect mistake_in(description)
+      == "{number}: the point in \"{written}\" may mark thousands or decimals, "
+        + "so write {as_thousands} or {written}0"
+  } else {
+    expect outcome(description) == outcome(with_number(line, "{digits}/{10.pow(places)}").0)
+  }
+}
+
 test "only a process has stations, uptime, scrap or a changeover" {
   line = each("stations 2", "uptime 85%", "scrap 5%", "changeover 30 min every 400")
   expect mistake_in("{shop}stock A\ncount 1\nfeeds Shop\n{line}")
