@@ -151,7 +151,7 @@ fn role(section: Section, calendar: Calendar) -> Role {
     :process => :process(process(section))
     :stock => {
       detail = required(section, :count)
-      :stock(values.number(detail.value, detail))
+      :stock(values.part_count(detail.value, detail))
     }
     :customer => :customer(values.daily_demand(required(section, :demand), calendar))
     :planner | :preamble => panic("only a section that handles material becomes a stage")

@@ -72,7 +72,8 @@ pub fn seconds(detail: Detail) -> Fraction {
 
 // Reads a rate such as "900 per week".
 pub fn rate(detail: Detail) -> (Fraction, Period) {
-  (amount, unit) = number_and_unit(detail)
+  (digits, unit) = detail.value.cut(' ')
+  amount = part_count(digits, detail)
   period = Period.all.first_where(period => unit == "per {period.name}")
     else fail detail.mistake("expected a number and then per day, per week or per month")
   (amount, period)
@@ -127,7 +128,7 @@ pub fn changeover(detail: Detail) -> Changeover {
     else fail detail.mistake("expected a time and a count, as in \"30 min every 400\"")
   Changeover {
     seconds: seconds(Detail { ..detail, value: time }),
-    parts: Positive.of(number(count, detail))
+    parts: Positive.of(part_count(count, detail))
       else fail detail.mistake("a changeover's count has to be more than 0"),
   }
 }
@@ -136,7 +137,21 @@ pub fn quantity(digits: Str, detail: Detail) -> Positive {
   Positive.of(number(digits, detail)) else fail detail.mistake("a quantity has to be more than 0")
 }
 
-pub fn number(digits: Str, detail: Detail) -> Fraction {
+// Parts often come in thousands, which some people mark with a point, so 4.500 could mean either.
+pub fn part_count(digits: Str, detail: Detail) -> Fraction {
+  amount = number(digits, detail)
+  (units, some(decimals)) = digits.cut('.') else return amount
+  if units.size <= 3 and not units.starts_with("0") and decimals.size == 3 {
+    fail detail.mistake(
+      "the point in \"{digits}\" may mark thousands or decimals, "
+        + "so write {units}{decimals} or {digits}0"
+    )
+  }
+
+  amount
+}
+
+fn number(digits: Str, detail: Detail) -> Fraction {
   fraction.parse(digits)
     else fail detail.mistake("expected a number such as 4600, 1.5 or 1/3, and found \"{digits}\"")
 }
