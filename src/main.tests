@@ -532,6 +532,28 @@ test "a point that may mark thousands is a mistake" with scenarios {
   })
 }
 
+test "direction marks reach neither the map nor the table" with scenarios {
+  plant = """
+    customer Shop
+      demand 100 per day
+    stock Co\u{202E}ils
+      count 500
+      feeds Pack
+    process \u{202B}Pack
+      work 1 min
+      stations 1
+      feeds \u{2067}Shop\u{2069}
+      told by Shop
+    """
+  with_tool(() => {
+    expect run_command("--loads -o map.svg", input: plant)
+      == CommandResult { stdout: "{heading}Pack,100,100,288,1,1,20.83\n" }
+    expect saved_summary()[3].contains(" is 5 days, at Coils. ")
+    expect saved_limit() == "Pack, which limits deliveries to 480 a day."
+    expect read_file("map.svg") is some(map) and not map.contains(each("\u{202B}", "\u{202E}"))
+  })
+}
+
 type HighByte = u8 where it >= 0x80
 
 test "a stray byte is reported with its line, wherever it is" (position: u16, stray: HighByte)
