@@ -54,6 +54,39 @@ test "lines and their numbers are the same with any mix of line ends" (
   expect line_of_stray(concat([mixed, [0xE9]])) == plain.lines().size + 1
 }
 
+const marks = "\u{202A}\u{202B}\u{202C}\u{202D}\u{202E}\u{2066}\u{2067}\u{2068}\u{2069}"
+
+test "direction marks make no difference, wherever they stand" (
+  drawn: List<Sample>,
+  end: LineEnd,
+  insertions: List<(u16, u8)>,
+) {
+  plain = "\u{FEFF}title A\n\n# A comment\n{samples.describe(samples.items(drawn))}".replace(
+    "\n",
+    end.text,
+  )
+  choices = marks.char_list()
+  var some_places = plain.char_list()
+  for (place, mark) in insertions {
+    some_places.insert(Int(place) % (some_places.size + 1), choices[Int(mark) % choices.size])
+  }
+
+  // That includes before the byte-order mark, and between a CR and its LF.
+  every_place = marks + plain.char_list().map(letter => "{letter}{marks}").join("")
+  marked = each(some_places.map(letter => "{letter}").join(""), every_place)
+  expect read(marked) == read(plain)
+  expect line_of_stray(concat([marked, [0xE9]])) == line_of_stray(concat([plain, [0xE9]]))
+}
+
+test "other invisible characters stay in a name" {
+  name = "a{each("\u{200D}", "\u{200E}", "\u{200F}", "\u{61C}", "\u{2065}", "\u{206A}")}b"
+  expect read("stock {name}").sections[0].name == name
+}
+
+test "the spaces on each side of the direction marks' range are still spaces" {
+  expect read("stock a{each("\u{2029}", "\u{202F}")}b") == read("stock a b")
+}
+
 test "a line that's malformed or out of place is refused" {
   expect mistake_in("process") == "1: this process needs a name"
   expect mistake_in("stock a: b") == "1: a name can't have a colon in it"
