@@ -50,13 +50,13 @@ pub fn Section.detail(self, keyword: Keyword) -> read Detail? {
 pub fn decode(bytes: [u8]) -> Str {
   if bytes.utf8() is some(description) { return description }
   stray = bytes.find_invalid_utf8() else panic("the bytes aren't UTF-8")
-  line = with_plain_line_ends(bytes[..stray + 1].utf8_lossy()).lines().size
+  line = plain_text(bytes[..stray + 1].utf8_lossy()).lines().size
   fail Mistake { line, message: "the description isn't UTF-8 text" }
 }
 
 pub fn read(description: Str) -> Outline {
   var preamble = Section { kind: :preamble, name: "", line: 1 }, sections = List<Section>()
-  for index, raw in with_plain_line_ends(description.trim_prefix("\u{FEFF}")).lines() {
+  for index, raw in plain_text(description).trim_prefix("\u{FEFF}").lines() {
     line = index + 1
     text = unicode.words(raw).join(" ")
     if text.is_empty() or text.starts_with("#") { continue }
@@ -73,8 +73,16 @@ pub fn read(description: Str) -> Outline {
   Outline { preamble, sections }
 }
 
-// As in an editor, a carriage return ends a line even if no line feed follows it.
-fn with_plain_line_ends(text: Str) -> Text { text.replace("\r\n", "\n").replace("\r", "\n") }
+// As in an editor, a carriage return ends a line even if no line feed follows it. Direction marks
+// are dropped first, since one may stand between the two.
+fn plain_text(text: Str) -> Text {
+  unicode.split_where(text, is_direction_mark).join("").replace("\r\n", "\n").replace("\r", "\n")
+}
+
+// These are invisible, and can reorder all that follows a name on its line of the map.
+fn is_direction_mark(letter: Char) -> Bool {
+  letter is '\u{202A}'..='\u{202E}' | '\u{2066}'..='\u{2069}'
+}
 
 // Returns what follows `keyword`, if the text starts with it as a whole word.
 fn after(text: Str, keyword: Str) -> Text? {
