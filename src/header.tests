@@ -79,6 +79,21 @@ test "a supplier is the longest wait unless a pile waits longer" {
   expect summarize(factory, analysis.analyze(factory)).details.contains(" branch is {longest}. ")
 }
 
+test "the limit on deliveries is rounded down, to the usual decimals" {
+  (exact, shown) = each(
+    ("99.996", "≈99.99"),
+    ("0.0996", "≈0.099"),
+    ("0.00099999", "≈0.00099"),
+    ("0.109", "≈0.1"),
+    ("1234.009", "≈1,234"),
+    ("43.64", "43.64"),
+  )
+  deliveries = fraction.parse(exact) else panic("the test's number is well formed")
+  work = whole(8 * 3600).over(deliveries)
+  expect header_for("{work.top}/{work.bottom} s\nstations 1", "0").details
+    .contains(" limits deliveries to {shown} a day. ")
+}
+
 test "a factory that takes no time has no share of work" {
   found = header_for("0 s", "0")
   expect found.work_share is none and found.details == "A working day is 8 h, and a week is 5 days."

@@ -554,6 +554,15 @@ test "direction marks reach neither the map nor the table" with scenarios {
   })
 }
 
+test "the header's limit is rounded down, and the load at that demand isn't" with scenarios {
+  plant = cutting("11 min").replace("demand 100", "demand 43.63") + "stations 1\n"
+  with_tool(() => {
+    expect run_command("--loads -o map.svg", input: plant)
+      == CommandResult { stdout: "{heading}Cut,43.63,43.63,660.1,1,1,99.99\n" }
+    expect saved_limit() == "Cut, which limits deliveries to ≈43.63 a day."
+  })
+}
+
 type HighByte = u8 where it >= 0x80
 
 test "a stray byte is reported with its line, wherever it is" (position: u16, stray: HighByte)
