@@ -1,5 +1,6 @@
 import ./analysis { Analysis }
 import ./capacity
+import ./header
 import ./reader
 import ./samples { Sample, Variation }
 
@@ -46,4 +47,17 @@ test "the factory keeps up with the bottleneck's figure, and not with any more" 
 
   more = found.deliveries.plus(whole(1).over(whole(u64(tiny) + 1)))
   expect capacity.is_overloaded(at_demand(description, more).loads[found.stage])
+}
+
+test "no process is overloaded at the deliveries that the header shows" (
+  drawn: List<Sample>,
+  variation: Variation,
+) {
+  description = samples.describe(samples.items(drawn), Variation { ..variation, period: :day })
+  factory = reader.read(description)
+  details = header.summarize(factory, analysis.analyze(factory)).details
+  (_, some(rest)) = details.cut_text(" limits deliveries to ") else return
+  shown = fraction.parse(rest.cut(' ').0.replace("≈", "").replace(",", ""))
+    else panic("the header gives a figure")
+  expect not at_demand(description, shown).loads.any(capacity.is_overloaded)
 }

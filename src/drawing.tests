@@ -2,7 +2,7 @@
 import codec
 import sha256
 import ./figures
-import ./fraction { Positive, whole }
+import ./fraction { Fraction, Positive, whole }
 import ./model { Model }
 import ./picture { Area, Arrow, Group, Picture, Spot }
 import ./reader
@@ -183,6 +183,15 @@ test "the steps and totals are the slowest branch's" (drawn: List<Sample>, varia
   ]
 }
 
+// Keeps two decimals, or two digits if that takes more.
+fn rounded_down(exact: Fraction) -> Text {
+  var scale: Positive = whole(100)
+  while not whole(10).is_at_most(exact.times(scale)) { scale = scale.times(whole(10)) }
+  units = exact.times(scale)
+  if units.is_whole() { return figures.number(exact) }
+  "≈{figures.number(units.rounded_up().minus(whole(1)).over(scale))}"
+}
+
 test "the header sums up the slowest branch" (drawn: List<Sample>, variation: Variation) {
   (plain, map) = modeled(drawn, variation)
   branch = plain.slowest_branch()
@@ -206,7 +215,7 @@ test "the header sums up the slowest branch" (drawn: List<Sample>, variation: Va
   }
 
   if plain.bottleneck() is some((at, load)) {
-    most = figures.number(whole(600).over(load))
+    most = rounded_down(whole(600).over(load))
     details += "The bottleneck is {plain.items[at].name}, which limits deliveries to {most} a day. "
     details += match plain.left_out() {
       0 => ""
