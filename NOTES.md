@@ -20,7 +20,8 @@ None.
    week's length.
 9. Saving a map never changes a file that holds a description.
 10. Deliveries are limited to exactly the bottleneck's figure: at that demand, unrounded, no process
-    is overloaded, and at any more the bottleneck is.
+    is overloaded, and at any more the bottleneck is. At the deliveries that the header shows, no
+    process is overloaded.
 11. A description with no `stations`, `uptime`, `scrap` or `changeover` line gets a map and warnings
     that say nothing of starts, takt, load or a bottleneck.
 12. Waiting and working add up to the lead time exactly.
@@ -62,10 +63,10 @@ None.
 - These are refused: material that loops or doesn't reach the customer, a demand or a quantity of
   zero, a factory with no process or stock, anything that tells itself, and a section that names the
   same user or sender twice. To show two rival lists from one office, make each a planner.
-- A figure is shown to two decimals, or to two digits if it's small, with halves rounded up. One that
-  was rounded has "≈". The headline's days and weeks have one decimal, and "about" instead. Seconds
-  that round to 60 become a minute. Quantities are never rounded, and a stage's tooltip has its
-  exact demand.
+- A figure is shown to two decimals, or to two digits if it's small, with halves rounded up. Only
+  the header's limit on deliveries is rounded down, to as many decimals. A figure that was rounded
+  has "≈". The headline's days and weeks have one decimal, and "about" instead. Seconds that round
+  to 60 become a minute. Quantities are never rounded, and a stage's tooltip has its exact demand.
 - Planners have five colors, so a sixth repeats the first. Orders from processes, piles and
   suppliers all share one color.
 - Saving over the description itself is refused with its own message, in place of "isn't a map".

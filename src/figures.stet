@@ -43,8 +43,7 @@ fn nearest(number: Fraction, places: Size) -> Units {
 }
 
 // Leaves off trailing zeros.
-fn round(number: Fraction, places: Size) -> Rounded {
-  units = nearest(number, places)
+fn in_decimals(units: Units, places: Size) -> Rounded {
   digits = units.count.decimal().pad_start(places + 1, '0')
   point = digits.size - places
   Rounded {
@@ -53,17 +52,21 @@ fn round(number: Fraction, places: Size) -> Rounded {
   }
 }
 
-// Rounds to two decimals. A small number gets as many as it takes to show two digits, so that it
+fn round(number: Fraction, places: Size) -> Rounded { in_decimals(nearest(number, places), places) }
+
+// A figure has two decimals. A small one gets as many as it takes to show two digits, so that it
 // never looks like zero.
-fn round_to_show(value: Fraction) -> Rounded {
+fn places_to_show(value: Fraction) -> Size {
   // Three decimals to ten bits is a little too few, so the loop has only a few places to add.
   var places: Size = max(2, (value.bottom.bit_length() - value.top.bit_length()) * 3 / 10)
   while not value.is_zero() and scaled(value, places).quotient.compare(Nat.from_u64(10)) < 0 {
     places += 1
   }
 
-  round(value, places)
+  places
 }
+
+fn round_to_show(value: Fraction) -> Rounded { round(value, places_to_show(value)) }
 
 fn Rounded.marked(self) -> Text {
   if @is_exact { @digits } else { "≈{@digits}" }
@@ -74,6 +77,21 @@ fn Rounded.noun(self, unit: Str) -> Text {
 }
 
 pub fn number(value: Fraction) -> Text { round_to_show(value).marked() }
+
+// Writes the most that something can be. It's rounded down, so that the figure can be met.
+pub fn limit(most: Fraction) -> Text {
+  claim in_decimals.calls.size == 1
+  claim before in_decimals(units, decimals) {
+    bottom = most.exact().bottom
+    shortfall = most.exact().top * big.power(10, decimals) - units.count.value() * bottom
+    0 <= shortfall < bottom and units.is_exact == (shortfall == 0)
+  }
+
+  places = places_to_show(most)
+  division = scaled(most, places)
+  below = Units { count: division.quotient, is_exact: division.remainder.is_zero() }
+  in_decimals(below, places).marked()
+}
 
 // Writes a number for a spreadsheet, with no "≈" or commas.
 pub fn bare(value: Fraction) -> Text { round_to_show(value).digits.replace(",", "") }

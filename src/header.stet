@@ -34,7 +34,7 @@ pub fn summarize(factory: Factory, figured: Analysis) -> Header {
   }
 
   if figured.bottleneck is some(found) {
-    (name, most) = (factory.stages[found.stage].name, figures.number(found.deliveries))
+    (name, most) = (factory.stages[found.stage].name, figures.limit(found.deliveries))
     sentences.push("The bottleneck is {name}, which limits deliveries to {most} a day.")
     if found.left_out > 0 {
       processes = found.left_out.with_noun("process", "processes")
