@@ -48,6 +48,12 @@ processes 50000 0% | "$PROGRAM" --loads -o map.svg > loads.csv 2> err
 expect_text loads.csv 'S50000,10,10,2880,22,2,1085.17'
 expect_text map.svg 'The bottleneck is S50000, which limits deliveries to ≈0.92 a day.'
 
+# All but the first lose their stations, and every name gets a direction mark, U+202E.
+mark=$(printf '\342\200\256')
+processes 50000 0% | sed "8,\$ { /^stations/d; }; s/^process S/&$mark/" | "$PROGRAM" -o map.svg
+expect_text map.svg 'The bottleneck is S1, which limits deliveries to ≈8,378.18 a day.'
+expect_text map.svg 'That leaves out 49,999 processes with no stations given.'
+
 # Each process doubles the demand, so the last one starts 10 × 2^1000 parts.
 processes 1000 50% | "$PROGRAM" --loads -o map.svg > loads.csv 2> err
 grep -qE '^S1000,[0-9]{302},10715086[0-9]{285}6680693760,' loads.csv
