@@ -9,16 +9,18 @@ None.
 2. A stock pile waits as many days as it takes the demand for that part to use it up.
 3. The lead time is the time along one real branch, counting its supplier's delivery time, and no
    other branch takes longer. Parallel branches are never added together.
-4. Every timeline step sits beneath the process, stock pile or supplier that it describes.
+4. Every timeline step sits beneath the process, stock pile or supplier that it describes. SPEC.md
+   names only the first two, but its owner has agreed to a supplier's step.
 5. A process is flagged about its instructions if nobody tells it what to make, or if several do,
    and never otherwise. It's marked as overloaded just when its load, unrounded, is over 100%.
 6. The map can be read: material moves to the right beneath the flow of orders, no box covers
    another, and no line runs through a box. An order from a planner or the customer moves left or
-   down, unless it's between planners who tell each other in a loop.
+   down, unless it's between planners who tell each other in a loop. That's about cards: such an
+   order never goes to a card further right, and its line may jog within one column.
 7. A description with a mistake gets a message that says where, and never a misleading map.
 8. With no `month` line, a month's demand in stock waits exactly four working weeks, whatever the
    week's length.
-9. Saving a map never changes a file that holds a description.
+9. Saving a map never changes a file that holds a description when the run looks at it.
 10. Deliveries are limited to exactly the bottleneck's figure: at that demand, unrounded, no process
     is overloaded, and at any more the bottleneck is. At the deliveries that the header shows, no
     process is overloaded.
@@ -59,7 +61,8 @@ None.
 - A planner stands as far left as lets its orders move backward, and the customer moves right to
   stay under the last one. An order from any other stage goes whichever way its receiver is.
 - A description is UTF-8, and its lines may end with LF, CR LF or CR, in any mix.
-- Names ignore case and extra spaces, have to be unique, and can't have a colon.
+- Names ignore case and extra spaces, have to be unique, and can't have a colon. Case goes by
+  Unicode's default rule, so Turkish `Işık` and `IŞIK` are different names.
 - These are refused: material that loops or doesn't reach the customer, a demand or a quantity of
   zero, a factory with no process or stock, anything that tells itself, and a section that names the
   same user or sender twice. To show two rival lists from one office, make each a planner.

@@ -81,3 +81,7 @@ The worst is first.
 4. **An invisible direction mark in a name scrambles the header.** If the longest wait's name has an
    unclosed U+202B, as pasted Hebrew might, the later phrases change places. With U+202E they're
    written backward, so "480 a day" shows as "yad a 084". The figures on the cards stay right.
+
+## The owner's answers
+The ticket "Five ways that a map misleads" had these changed: points 1, 3 and 7 of the first review,
+and points 1 and 4 of the second. It settled all of their other points as built.
