@@ -3,8 +3,8 @@ import ./capacity
 import ./factory { Stage }
 import ./fraction { Fraction, Positive, Ratio, whole }
 
-// `deliveries` is the most that the customer can get in a day. It may be less, because of the
-// `left_out` processes, which take time but have no load to compare.
+// `deliveries` is the most that the customer can get in a day, going by the loads. `left_out`
+// counts the processes that take time but have no load, any of which may allow fewer.
 pub data Bottleneck { stage: Size, deliveries: Fraction, left_out: Size }
 
 // A stage with no load counts as having one of zero.

@@ -66,7 +66,7 @@ pub fn is_overloaded(load: Fraction?) -> Bool {
   load is some(share) and not share.is_at_most(whole(1))
 }
 
-// Such a process needs at least one station, whatever its demand.
+// A process that takes time needs at least one station, whatever its demand.
 pub fn takes_time(process: Process) -> Bool {
   claim result == (time_for_each(process).top > 0)
 
