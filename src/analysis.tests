@@ -1,8 +1,8 @@
-import ./reader
+import ./helpers { analyzed }
 import ./samples { Item, Sample }
 
 test "stock waits by the demand for its own part, and side branches add nothing" {
-  found = analyze(reader.read("""
+  (_, found) = analyzed("""
     customer Shop
       demand 500 per week
     process Assemble
@@ -17,7 +17,7 @@ test "stock waits by the demand for its own part, and side branches add nothing"
     process Sew
       work 2 min
       feeds Seats
-    """))
+    """)
 
   expect found.waiting_days == whole(15) and found.work_seconds == whole(600)
   expect found.lead_time.days == whole(15).plus(whole(10).over(whole(480)))
@@ -25,7 +25,7 @@ test "stock waits by the demand for its own part, and side branches add nothing"
 
 test "scrap empties a pile sooner, so another branch may become slowest" {
   (scrap, days) = each(("0%", 10), ("50%", 8))
-  found = analyze(reader.read("""
+  (_, found) = analyzed("""
     customer Shop
       demand 10 per day
     process Cut
@@ -38,14 +38,14 @@ test "scrap empties a pile sooner, so another branch may become slowest" {
     stock Manuals
       count 80
       feeds Shop
-    """))
+    """)
 
   expect found.lead_time.days == whole(u64(days))
 }
 
 test "a delivery time counts toward its own branch, and two are never added together" {
   (delivery, start, days) = each((4, "Tannery", 9), (5, "Mill", 9), (20, "Mill", 24))
-  factory = reader.read("""
+  (factory, found) = analyzed("""
     customer Shop
       demand 10 per day
     supplier Mill
@@ -58,7 +58,6 @@ test "a delivery time counts toward its own branch, and two are never added toge
       delivery 9 days
       feeds Shop
     """)
-  found = analyze(factory)
 
   expect factory.stages[found.lead_time.branch[0]].name == start
   expect found.waiting_days == whole(u64(days)) and found.lead_time.days == found.waiting_days
@@ -97,8 +96,7 @@ fn is_close(exact: Fraction, model: F64) -> Bool {
 
 test "the figures match a model that tries every branch" (drawn: List<Sample>) {
   items = samples.items(drawn)
-  factory = reader.read(samples.describe(items))
-  found = analyze(factory)
+  (factory, found) = analyzed(samples.describe(items))
 
   var slowest = 0.0
   for index, item in items {

@@ -1,13 +1,13 @@
 import ./analysis { Analysis }
 import ./capacity
 import ./header
-import ./reader
+import ./helpers { analyzed }
 import ./samples { Sample, Variation }
 
 // Returns the bottleneck's name, when the shop takes 100 a day from these sections.
 fn name_in(sections: [Text]) -> Text? {
-  factory = reader.read("customer Shop\ndemand 100 per day\n{sections.join("\n")}")
-  analysis.analyze(factory).bottleneck.map(found => factory.stages[found.stage].name)
+  (factory, figured) = analyzed("customer Shop\ndemand 100 per day\n{sections.join("\n")}")
+  figured.bottleneck.map(found => factory.stages[found.stage].name)
 }
 
 fn process(name: Str, work: Str, user: Str) -> Text {
@@ -29,11 +29,7 @@ test "a load of zero, or no load, makes no bottleneck" {
 }
 
 fn at_demand(description: Str, daily: Fraction) -> Analysis {
-  analysis.analyze(
-    reader.read(
-      description.replace("demand 6 per day", "demand {daily.top}/{daily.bottom} per day")
-    )
-  )
+  analyzed(description.replace("demand 6 per day", "demand {daily.top}/{daily.bottom} per day")).1
 }
 
 test "the factory keeps up with the bottleneck's figure, and not with any more" (
@@ -54,8 +50,8 @@ test "no process is overloaded at the deliveries that the header shows" (
   variation: Variation,
 ) {
   description = samples.describe(samples.items(drawn), Variation { ..variation, period: :day })
-  factory = reader.read(description)
-  details = header.summarize(factory, analysis.analyze(factory)).details
+  (factory, figured) = analyzed(description)
+  details = header.summarize(factory, figured).details
   (_, some(rest)) = details.cut_text(" limits deliveries to ") else return
   shown = fraction.parse(rest.cut(' ').0.replace("≈", "").replace(",", ""))
     else panic("the header gives a figure")

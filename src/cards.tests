@@ -1,7 +1,7 @@
-import ./reader
+import ./helpers { analyzed }
 
 fn card_named(name: Str, as_repeat: Bool = false) -> Card {
-  factory = reader.read("""
+  (factory, figured) = analyzed("""
     customer Shop
       demand 100 per day
     process Assemble the frames and legs
@@ -17,7 +17,7 @@ fn card_named(name: Str, as_repeat: Bool = false) -> Card {
       feeds Electrogalvanizing/passivation
     """)
   at = factory.stages.find_where(stage => stage.name.starts_with(name)) else panic("it's there")
-  card_for(if as_repeat { :repeat(at) } else { :stage(at) }, factory, analysis.analyze(factory))
+  card_for(if as_repeat { :repeat(at) } else { :stage(at) }, factory, figured)
 }
 
 test "a process shows its work, its demand and who tells it" {
@@ -58,7 +58,7 @@ test "a supplier shows its delivery time in days, as a pile does" {
     ("0 weeks", "0 days"),
     ("300 weeks", "1,500 days"),
   )
-  factory = reader.read("""
+  (factory, figured) = analyzed("""
     customer Shop
       demand 100 per day
     stock Coils
@@ -68,6 +68,6 @@ test "a supplier shows its delivery time in days, as a pile does" {
       delivery {time}
       feeds Coils
     """)
-  expect card_for(:stage(2), factory, analysis.analyze(factory)).lines
+  expect card_for(:stage(2), factory, figured).lines
     == [:remark("Supplies 100 a day"), :result("Delivers in {shown}")]
 }

@@ -3,14 +3,14 @@ import codec
 import sha256
 import ./figures
 import ./fraction { Fraction, Positive, whole }
+import ./helpers { analyzed }
 import ./model { Model }
 import ./picture { Area, Arrow, Group, Picture, Spot }
-import ./reader
 import ./samples { Sample, Variation }
 
 fn drawn_from(description: Str) -> Picture {
-  factory = reader.read(description)
-  picture.read(draw(factory, analysis.analyze(factory)))
+  (factory, figured) = analyzed(description)
+  picture.read(draw(factory, figured))
 }
 
 fn modeled(drawn: [Sample], variation: Variation) -> (Model, Picture) {
@@ -43,8 +43,8 @@ const stool: [u8] = embed "../examples/stool.vsm"
 test "a description that has none of the newer lines keeps its map, byte for byte" {
   (description, hash) =
     each((chair, "7c043c1a9667b526"), (bicycle, "7dd08b97c7fa3c18"), (stool, "70c6d5b5a2a4e0a3"))
-  factory = reader.read(description.utf8_lossy())
-  expect codec.hex(sha256.sha256(draw(factory, analysis.analyze(factory)))).starts_with(hash)
+  (factory, figured) = analyzed(description.utf8_lossy())
+  expect codec.hex(sha256.sha256(draw(factory, figured))).starts_with(hash)
 }
 
 test "the stool's map shows its scrap, its overload and its bottleneck" {

@@ -1,10 +1,10 @@
+import ./helpers { analyzed }
 import ./model { Model }
-import ./reader
 import ./samples { Sample, Variation }
 
 fn warnings_for(description: Str) -> List<Text> {
-  factory = reader.read(description)
-  warnings(factory, analysis.analyze(factory))
+  (factory, figured) = analyzed(description)
+  warnings(factory, figured)
 }
 
 test "only a process with no sender or several is flagged" {

@@ -1,11 +1,10 @@
-import ./analysis
-import ./reader
+import ./helpers { analyzed }
 import ./samples { Sample }
 
 // Draws the grid with a letter for each cell, in lower case for a repeat.
 fn sketch(description: Str) -> List<Text> {
-  factory = reader.read("customer Z\ndemand 1 per day\n{description}")
-  grid = arrange(factory, analysis.analyze(factory).lead_time)
+  (factory, figured) = analyzed("customer Z\ndemand 1 per day\n{description}")
+  grid = arrange(factory, figured.lead_time)
   var rows = List.filled(grid.rows, List<Text>.filled(grid.columns, "."))
   for cell in grid.cells {
     rows[cell.row][cell.column] = match cell.content {
@@ -46,11 +45,10 @@ test "a planner sits above the last stage that it tells, and the customer makes 
 }
 
 test "cells never share a place, and material moves one column right" (drawn: List<Sample>) {
-  factory = reader.read(samples.describe(samples.items(drawn)))
-  slowest = analysis.analyze(factory).lead_time
-  grid = arrange(factory, slowest)
+  (factory, figured) = analyzed(samples.describe(samples.items(drawn)))
+  grid = arrange(factory, figured.lead_time)
   expect Set.of(grid.cells.map(cell => (cell.column, cell.row))).size == grid.cells.size
-  expect slowest.branch.all(at => grid.cells[at].row == grid.rows - 1)
+  expect figured.lead_time.branch.all(at => grid.cells[at].row == grid.rows - 1)
   expect grid.flows.size == factory.stages.sum(stage => stage.feeds.size)
   for flow in grid.flows {
     // Only the customer moves aside, and no further than the last planner.

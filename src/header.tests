@@ -1,8 +1,8 @@
-import ./reader
+import ./helpers { analyzed }
 
 // The customer takes one part a day, so the count is in days.
 fn header_for(work: Str, count: Str, calendar: Str = "") -> Header {
-  factory = reader.read("""
+  (factory, figured) = analyzed("""
     {calendar}
     customer Shop
       demand 1 per day
@@ -13,7 +13,7 @@ fn header_for(work: Str, count: Str, calendar: Str = "") -> Header {
       count {count}
       feeds Glue
     """)
-  summarize(factory, analysis.analyze(factory))
+  summarize(factory, figured)
 }
 
 test "the headline uses the largest unit that the lead time fills" {
@@ -40,7 +40,7 @@ test "with no month line, a month's demand in stock waits four weeks, however lo
 ) {
   // Any share of the seven days may be worked.
   (top, bottom) = (7 * min(first, second), max(first, second))
-  factory = reader.read("""
+  (factory, figured) = analyzed("""
     week {top}/{bottom} days
     customer Shop
       demand {parts} per month
@@ -48,7 +48,6 @@ test "with no month line, a month's demand in stock waits four weeks, however lo
       count {parts}
       feeds Shop
     """)
-  figured = analysis.analyze(factory)
   expect figured.waiting_days == whole(4 * top).over(whole(bottom))
   expect summarize(factory, figured).headline.ends_with(" takes 4 weeks to deliver")
 }
@@ -66,7 +65,7 @@ test "a supplier is the longest wait unless a pile waits longer" {
     ("2.9999 days", "3 days, at Legs"),
     ("0 days", "3 days, at Legs"),
   )
-  factory = reader.read("""
+  (factory, figured) = analyzed("""
     customer Shop
       demand 1 per day
     stock Legs
@@ -76,7 +75,7 @@ test "a supplier is the longest wait unless a pile waits longer" {
       delivery {delivery}
       feeds Legs
     """)
-  expect summarize(factory, analysis.analyze(factory)).details.contains(" branch is {longest}. ")
+  expect summarize(factory, figured).details.contains(" branch is {longest}. ")
 }
 
 test "the limit on deliveries is rounded down, to the usual decimals" {

@@ -1,9 +1,9 @@
-import ./reader
+import ./helpers { analyzed }
 import ./samples { Sample }
 
 fn laid_out(drawn: [Sample]) -> Layout {
-  factory = reader.read(samples.describe(samples.items(drawn)))
-  lay_out(factory, analysis.analyze(factory))
+  (factory, figured) = analyzed(samples.describe(samples.items(drawn)))
+  lay_out(factory, figured)
 }
 
 // Whether the rectangle between two corners, which may be a line, reaches inside the box.

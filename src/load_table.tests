@@ -1,12 +1,12 @@
 import ./figures
 import ./fraction { Fraction }
+import ./helpers { analyzed }
 import ./model { Model }
-import ./reader
 import ./samples { Sample, Variation }
 
 fn table_for(description: Str) -> Text {
-  factory = reader.read(description)
-  write(factory, analysis.analyze(factory))
+  (factory, figured) = analyzed(description)
+  write(factory, figured)
 }
 
 fn as_on_map(value: Fraction) -> Text { figures.number(value).replace("≈", "").replace(",", "") }

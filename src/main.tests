@@ -2,6 +2,7 @@
 import file_details
 import tasks
 import server/scenarios { CommandResult, read_file, run_command, start_command }
+import ./helpers { analyzed }
 import ./picture
 import ./samples { Sample, Variation }
 
@@ -714,7 +715,7 @@ test "a damaged description is drawn or refused" (position: u16, new_byte: u8?) 
   index = Int(position) % input.size
   if new_byte is some(byte) { input[index] = byte } else { input.truncate(index) }
   _ = tasks.isolated(limits: tasks.Limits { cpu: :total(5s), memory: 1 << 28 }, () => {
-    factory = reader.read(input.utf8_lossy()) catch _ { return 0 }
-    drawing.draw(factory, analysis.analyze(factory)).size
+    (factory, figured) = analyzed(input.utf8_lossy()) catch _ { return 0 }
+    drawing.draw(factory, figured).size
   })
 }

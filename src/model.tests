@@ -1,5 +1,6 @@
 // Works out a generated factory's figures straight from README.md and NOTES.md, by trying every
-// branch. It shares only the arithmetic of fractions with the program, since ties need exact figures.
+// branch. It shares only the arithmetic of fractions with the program, since ties need exact
+// figures.
 import graph
 import ./fraction { Fraction, Positive, whole }
 import ./samples { Item, Variation }

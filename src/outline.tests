@@ -1,9 +1,5 @@
+import ./helpers { mistake_in }
 import ./samples { Sample }
-
-fn mistake_in(description: Str) -> Text {
-  _ = read(description) catch e { return "{e.line else 0}: {e.message}" }
-  "none"
-}
 
 test "details go to the section above them" {
   found = read("title Chairs\n\n# A comment\nprocess Press #2\n  work 9 s\n  told by Ann: list\n")

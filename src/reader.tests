@@ -1,11 +1,7 @@
+import ./helpers { mistake_in }
 import ./samples { Sample, Variation }
 
 const shop = "customer Shop\ndemand 10 per day\n"
-
-fn mistake_in(description: Str) -> Text {
-  _ = read(description) catch e { return "{e.line else 0}: {e.message}" }
-  "none"
-}
 
 test "names are followed in any order and any case" {
   found = read("""
@@ -124,12 +120,6 @@ fn with_number(line: NumberLine, digits: Str) -> (Text, Int) {
   (lines.join("\n"), at + 1)
 }
 
-// Returns the factory, or else the mistake.
-fn outcome(description: Str) -> (Factory?, Text) {
-  factory = read(description) catch e { return (none, "{e.line else 0}: {e.message}") }
-  (factory, "")
-}
-
 type Digit = u8 where it <= 9
 
 test "a number of parts is refused just when it looks like thousands, and no other number is" (
@@ -147,7 +137,9 @@ test "a number of parts is refused just when it looks like thousands, and no oth
       == "{number}: the point in \"{written}\" may mark thousands or decimals, "
         + "so write {as_thousands} or {written}0"
   } else {
-    expect outcome(description) == outcome(with_number(line, "{digits}/{10.pow(places)}").0)
+    (as_fraction, _) = with_number(line, "{digits}/{10.pow(places)}")
+    expect mistake_in(description) == mistake_in(as_fraction)
+    if mistake_in(description) == "none" { expect read(description) == read(as_fraction) }
   }
 }
 

@@ -1,9 +1,8 @@
-import ./analysis
-import ./reader
+import ./helpers { analyzed }
 
 // A and B are the slowest branch, and C is above A.
 fn planned(told_a: Str, told_b: Str, told_c: Str) -> Routes {
-  factory = reader.read("""
+  (factory, figured) = analyzed("""
     customer Z
       demand 1 per day
     planner P
@@ -20,7 +19,7 @@ fn planned(told_a: Str, told_b: Str, told_c: Str) -> Routes {
       feeds B
       {told_c}
     """)
-  plan(factory, grid.arrange(factory, analysis.analyze(factory).lead_time))
+  plan(factory, grid.arrange(factory, figured.lead_time))
 }
 
 test "an order drops straight down, unless a stage is in the way" {
