@@ -22,7 +22,7 @@ const chair: [u8] = embed "../examples/chair.vsm"
 
 test "the chair's timeline follows its legs, and leaves out its cushions" {
   map = drawn_from(chair.utf8_lossy())
-  expect map.all("step").map(step => "{step.name()} {step.words()[0]}") == [
+  expect map.timeline() == [
     "Steel tubes 6 days",
     "Cut and bend 45 s",
     "Legs 4 days",
@@ -31,8 +31,7 @@ test "the chair's timeline follows its legs, and leaves out its cushions" {
     "Assemble 5 min 45 s",
     "Finished chairs 2.5 days",
   ]
-  expect map.all("totals")[0].words()
-    == ["Waiting", "15 days", "Working", "10 min", "Lead time", "≈15.02 days"]
+  expect map.totals() == ["Waiting", "15 days", "Working", "10 min", "Lead time", "≈15.02 days"]
 }
 
 const bicycle: [u8] = embed "../examples/bicycle.vsm"
@@ -49,12 +48,11 @@ test "a description that has none of the newer lines keeps its map, byte for byt
 
 test "the stool's map shows its scrap, its overload and its bottleneck" {
   map = drawn_from(stool.utf8_lossy())
-  expect map.all("step").map(step => "{step.name()} {step.words()[0]}")
-    == ["Tubes 4 days", "Cut 30 s", "Legs 10 days", "Assemble 5 min"]
+  expect map.timeline() == ["Tubes 4 days", "Cut 30 s", "Legs 10 days", "Assemble 5 min"]
   expect map.card("Assemble").words().join(" ")
     == "Assemble Work 5 min Stations 1 Scrap 10% Demand 90 a day Starts 100 a day "
       + "Takt 5 min 20 s Load ≈104.17% No instructions Overloaded"
-  expect map.loose.words()[2].ends_with(
+  expect map.details().ends_with(
     " The bottleneck is Assemble, which limits deliveries to 86.4 a day. "
       + "A working day is 8 h, and a week is 5 days."
   )
@@ -173,7 +171,7 @@ test "the steps and totals are the slowest branch's" (drawn: List<Sample>, varia
     }
   })
 
-  expect map.all("totals")[0].words() == [
+  expect map.totals() == [
     "Waiting",
     figures.counted(plain.days_along(plain.waits(branch)), "day"),
     "Working",

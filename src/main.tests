@@ -3,7 +3,7 @@ import file_details
 import tasks
 import server/scenarios { CommandResult, read_file, run_command, start_command }
 import ./helpers { analyzed }
-import ./picture
+import ./picture { Picture }
 import ./samples { Sample, Variation }
 
 const chair: [u8] = embed "../examples/chair.vsm"
@@ -18,8 +18,19 @@ const small = """
     feeds Shop
   """
 
+// A factory whose one process is on line 3, with its work on line 4 and its orders from line 6.
+fn cutting(work: Str = "1 min", orders: Str = "told by Shop") -> Text {
+  "customer Shop\n  demand 100 per day\nprocess Cut\n  work {work}\n  feeds Shop\n  {orders}\n"
+}
+
+const two_planners = "planner Office\n  told by Shop\nplanner Sales\n  told by Shop\n"
+
 fn with_tool(scene: fn()) {
   scenarios.run(main, autostart: false, files: [("small.vsm", small)], scene)
+}
+
+fn saved_map() -> Picture {
+  picture.read(read_file("map.svg") else panic("the map was saved"))
 }
 
 test "the map is the same whether it's printed or saved" with scenarios {
@@ -96,16 +107,11 @@ test "a mistake is reported with its line, and leaves the old map alone" with sc
   })
 }
 
-// A factory whose one process has its work on line 4.
-fn cutting(work: Str) -> Text {
-  "customer Shop\n  demand 100 per day\nprocess Cut\n  work {work}\n  feeds Shop\n  told by Shop\n"
-}
-
 test "a time that gives a unit twice is a mistake" with scenarios {
   with_tool(() => {
     expect run_command("", input: cutting("3 min 30 min"))
       == CommandResult { exit_code: 1, stderr: "vsm: line 4: the unit \"min\" is given twice\n" }
-    expect run_command("-o map.svg", input: "day 7 h 1 hour\n{cutting("1 min")}")
+    expect run_command("-o map.svg", input: "day 7 h 1 hour\n{cutting()}")
       == CommandResult { exit_code: 1, stderr: "vsm: line 1: the unit \"h\" is given twice\n" }
     expect read_file("map.svg") is none
   })
@@ -129,7 +135,7 @@ test "a share or a number of stations that can't be is a mistake" with scenarios
     ),
   )
   with_tool(() => {
-    expect run_command("", input: "{cutting("1 min")}{lines}\n")
+    expect run_command("", input: "{cutting()}{lines}\n")
       == CommandResult { exit_code: 1, stderr: "vsm: {message}\n" }
   })
 }
@@ -258,7 +264,7 @@ test "--loads with -o saves the map too" with scenarios {
 
 test "a run that's refused, or that can't save its map, prints no table" with scenarios {
   with_tool(() => {
-    today = cutting("1 min")
+    today = cutting()
     scenarios.write_file("today.vsm", today)
     expect run_command("--loads -o today.vsm", input: "{today}stations 2\n")
       == not_a_map("today.vsm")
@@ -273,26 +279,12 @@ test "a run that's refused, or that can't save its map, prints no table" with sc
 
 test "--loads -o - is a wrong option, whatever the description" with scenarios {
   with_tool(() => {
-    result = run_command(
-      each("--loads -o -", "--out - --loads"),
-      input: each(cutting("1 min"), "stock Legs"),
-    )
+    result =
+      run_command(each("--loads -o -", "--out - --loads"), input: each(cutting(), "stock Legs"))
     expect result.exit_code == 2
       and result.stdout == ""
       and result.stderr.contains("-o needs a file")
   })
-}
-
-// The timeline's steps, its totals, the headline and the details of the map that was saved.
-fn saved_summary() -> List<Text> {
-  map = picture.read(read_file("map.svg") else panic("the map was saved"))
-  steps = map.all("step").map(step => "{step.name()} {step.words()[0]}")
-  [
-    steps.join(", "),
-    map.all("totals")[0].words().join(" "),
-    map.loose.words()[1],
-    map.loose.words()[2],
-  ]
 }
 
 test "a delivery time opens the timeline, and adds to the lead time" with scenarios {
@@ -314,13 +306,13 @@ test "a delivery time opens the timeline, and adds to the lead time" with scenar
   with_tool(() => {
     scenarios.write_file("steel.vsm", steel)
     expect run_command("steel.vsm -o map.svg") == CommandResult {}
-    expect saved_summary() == [
-      "Mill 10 days, Coils 5 days, Stamp 4 min",
-      "Waiting 15 days Working 4 min Lead time ≈15.01 days",
-      "4 min of work takes about 3 weeks to deliver",
-      "Work is ≈0.056% of the lead time. The longest wait on the slowest branch is 10 days, at Mill. "
-        + "A working day is 8 h, and a week is 5 days.",
-    ]
+    map = saved_map()
+    expect map.timeline() == ["Mill 10 days", "Coils 5 days", "Stamp 4 min"]
+    expect map.totals().join(" ") == "Waiting 15 days Working 4 min Lead time ≈15.01 days"
+    expect map.headline() == "4 min of work takes about 3 weeks to deliver"
+    expect map.details()
+      == "Work is ≈0.056% of the lead time. The longest wait on the slowest branch is 10 days, at Mill. "
+        + "A working day is 8 h, and a week is 5 days."
   })
 }
 
@@ -345,14 +337,14 @@ test "a delivery's weeks are the factory's, and it wins a tie for the longest wa
   with_tool(() => {
     expect run_command("--loads -o map.svg", input: plant)
       == CommandResult { stdout: "{heading}Stamp,100,125,288,1,1,78.13\n" }
-    expect saved_summary() == [
-      "Mill 9 days, Coils 9 days, Stamp 3 min",
-      "Waiting 18 days Working 3 min Lead time ≈18.01 days",
-      "3 min of work takes about 3 weeks to deliver",
-      "Work is ≈0.035% of the lead time. The longest wait on the slowest branch is 9 days, at Mill. "
+    map = saved_map()
+    expect map.timeline() == ["Mill 9 days", "Coils 9 days", "Stamp 3 min"]
+    expect map.totals().join(" ") == "Waiting 18 days Working 3 min Lead time ≈18.01 days"
+    expect map.headline() == "3 min of work takes about 3 weeks to deliver"
+    expect map.details()
+      == "Work is ≈0.035% of the lead time. The longest wait on the slowest branch is 9 days, at Mill. "
         + "The bottleneck is Stamp, which limits deliveries to 128 a day. "
-        + "A working day is 8 h, and a week is 6 days.",
-    ]
+        + "A working day is 8 h, and a week is 6 days."
   })
 }
 
@@ -373,12 +365,12 @@ test "a delivery time of 0 has a step, and isn't the longest wait" with scenario
       stderr: "vsm: warning: line 3: nobody tells \"=Fit\" what to make\n",
     }
 
-    expect saved_summary() == [
-      "Mill 0 days, =Fit 2 h",
-      "Waiting 0 days Working 2 h Lead time 0.25 days",
-      "2 h of work takes 2 h to deliver",
-      "Work is 100% of the lead time. A working day is 8 h, and a week is 5 days.",
-    ]
+    map = saved_map()
+    expect map.timeline() == ["Mill 0 days", "=Fit 2 h"]
+    expect map.totals().join(" ") == "Waiting 0 days Working 2 h Lead time 0.25 days"
+    expect map.headline() == "2 h of work takes 2 h to deliver"
+    expect map.details()
+      == "Work is 100% of the lead time. A working day is 8 h, and a week is 5 days."
   })
 }
 
@@ -397,46 +389,31 @@ test "a delivery time changes neither the table nor the warnings" (
   })
 }
 
-// A factory with two planners, whose one process has these lines from line 10 on.
-fn with_orders(lines: Str) -> Text {
-  """
-    customer Shop
-      demand 100 per day
-    planner Office
-      told by Shop
-    planner Sales
-      told by Shop
-    process Cut
-      work 1 min
-      feeds Shop
-      {lines}
-    """
-}
-
 test "two senders on one line are a mistake" with scenarios {
+  plant = cutting(orders: "told by Office: daily list, Sales: rush list") + two_planners
   with_tool(() => {
-    expect run_command("", input: with_orders("told by Office: daily list, Sales: rush list"))
-      == CommandResult {
-        exit_code: 1,
-        stderr: "vsm: line 10: each sender needs its own line, so a second colon can only stand "
-          + "between digits, as in 6:30\n",
-      }
+    expect run_command("", input: plant) == CommandResult {
+      exit_code: 1,
+      stderr: "vsm: line 6: each sender needs its own line, so a second colon can only stand "
+        + "between digits, as in 6:30\n",
+    }
   })
 }
 
 test "a time of day isn't a second sender" with scenarios {
-  plant = with_orders("told by Office: list at 6:30, by hand\ntold by Sales: rush list")
+  plant = cutting(orders: "told by Office: list at 6:30, by hand\ntold by Sales: rush list")
+    + two_planners
   with_tool(() => {
     expect run_command("--loads", input: plant) == CommandResult {
       stdout: "{heading}Cut,100,100,288,1,,\n",
-      stderr: "vsm: warning: line 7: \"Cut\" gets competing instructions from \"Office\" and \"Sales\"\n",
+      stderr: "vsm: warning: line 3: \"Cut\" gets competing instructions from \"Office\" and \"Sales\"\n",
     }
   })
 }
 
 // What the saved map's header says from its bottleneck on, without the calendar.
 fn saved_limit() -> Text {
-  (_, some(rest)) = saved_summary()[3].cut_text("The bottleneck is ") else panic("it has one")
+  (_, some(rest)) = saved_map().details().cut_text("The bottleneck is ") else panic("it has one")
   rest.cut_text(" A working day is ").0
 }
 
@@ -549,7 +526,7 @@ test "direction marks reach neither the map nor the table" with scenarios {
   with_tool(() => {
     expect run_command("--loads -o map.svg", input: plant)
       == CommandResult { stdout: "{heading}Pack,100,100,288,1,1,20.83\n" }
-    expect saved_summary()[3].contains(" is 5 days, at Coils. ")
+    expect saved_map().details().contains(" is 5 days, at Coils. ")
     expect saved_limit() == "Pack, which limits deliveries to 480 a day."
     expect read_file("map.svg") is some(map) and not map.contains(each("\u{202B}", "\u{202E}"))
   })

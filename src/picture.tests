@@ -199,6 +199,17 @@ pub fn Picture.all(self, classes: Str) -> List<Group> {
   @groups.filter(group => classes.words().has(group.class))
 }
 
+// Each step's name and time, as in "Legs 4 days".
+pub fn Picture.timeline(self) -> List<Text> {
+  @all("step").map(step => "{step.name()} {step.words()[0]}")
+}
+
+pub fn Picture.totals(self) -> List<Text> { @all("totals")[0].words() }
+
+// The header's lines come first: the title, the headline and the details.
+pub fn Picture.headline(self) -> Text { @loose.words()[1] }
+pub fn Picture.details(self) -> Text { @loose.words()[2] }
+
 pub fn Picture.cards(self) -> List<Group> { @all("process stock company planner repeat") }
 
 pub fn Picture.card(self, name: Str) -> Group {
