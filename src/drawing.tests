@@ -8,6 +8,10 @@ import ./model { Model }
 import ./picture { Area, Arrow, Group, Picture, Spot }
 import ./samples { Sample, Variation }
 
+const bicycle: [u8] = embed "../examples/bicycle.vsm"
+const chair: [u8] = embed "../examples/chair.vsm"
+const stool: [u8] = embed "../examples/stool.vsm"
+
 fn drawn_from(description: Str) -> Picture {
   (factory, figured) = analyzed(description)
   picture.read(draw(factory, figured))
@@ -17,8 +21,6 @@ fn modeled(drawn: [Sample], variation: Variation) -> (Model, Picture) {
   items = samples.items(drawn)
   (Model { items, variation }, drawn_from(samples.describe(items, variation)))
 }
-
-const chair: [u8] = embed "../examples/chair.vsm"
 
 test "the chair's timeline follows its legs, and leaves out its cushions" {
   map = drawn_from(chair.utf8_lossy())
@@ -34,12 +36,11 @@ test "the chair's timeline follows its legs, and leaves out its cushions" {
   expect map.totals() == ["Waiting", "15 days", "Working", "10 min", "Lead time", "≈15.02 days"]
 }
 
-const bicycle: [u8] = embed "../examples/bicycle.vsm"
-const stool: [u8] = embed "../examples/stool.vsm"
-
-// The hashes are of maps that were drawn before a supplier could have a delivery time. The first
-// two are also from before a process could have stations, uptime, scrap or a changeover.
-test "a description that has none of the newer lines keeps its map, byte for byte" {
+// The hashes catch any change to these maps, even in a color or a position that no other test
+// reads. They also keep a map from showing what its description doesn't give: none of the three has
+// a delivery time, and only the stool has stations, uptime, scrap or a changeover. If a map is
+// meant to change, look at the new one before you replace its hash.
+test "each example draws the same map, byte for byte" {
   (description, hash) =
     each((chair, "7c043c1a9667b526"), (bicycle, "7dd08b97c7fa3c18"), (stool, "70c6d5b5a2a4e0a3"))
   (factory, figured) = analyzed(description.utf8_lossy())
