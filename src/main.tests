@@ -47,9 +47,9 @@ test "the map is the same whether it's printed or saved" with scenarios {
 
 test "trouble with files has its own exit codes" with scenarios {
   with_tool(() => {
-    expect run_command("x")
-      == CommandResult { exit_code: 2, stderr: "vsm: \"x\": no such file or folder\n" }
-    expect run_command("small.vsm -o ./small.vsm")
+    expect run_command("missing.vsm")
+      == CommandResult { exit_code: 2, stderr: "vsm: \"missing.vsm\": no such file or folder\n" }
+    expect run_command("small.vsm -o {each("small.vsm", "./small.vsm")}")
       == CommandResult { exit_code: 2, stderr: "vsm: the map would overwrite its description\n" }
     expect read_file("small.vsm") == small
     expect run_command("small.vsm -o nowhere/map.svg").exit_code == 3

@@ -129,6 +129,74 @@ test "a delivery time of 0 has a step, and isn't the longest wait" with scenario
   })
 }
 
+test "of two piles that tie for the longest wait, the header names the one that's reached first"
+    with scenarios {
+  plant = """
+    customer Shop
+      demand 10 per day
+    stock Kits
+      count 30
+      feeds Shop
+    stock Seats
+      count 30
+      feeds Kits
+    stock Legs
+      count 120
+      feeds Kits: 4
+    """
+  with_tool(() => {
+    expect run_command("--loads -o map.svg", input: plant)
+      == CommandResult { stdout: table_heading }
+    map = saved_map()
+    expect map.timeline() == ["Seats 3 days", "Kits 3 days"]
+    expect map.details()
+      == "Work is 0% of the lead time. The longest wait on the slowest branch is 3 days, at Seats. "
+        + "A working day is 8 h, and a week is 5 days."
+  })
+}
+
+test "of two presses that share a pile, one may be slowest and the other the bottleneck"
+    with scenarios {
+  plant = """
+    # Two presses fill one pile
+    customer Shop
+      demand 600 per week
+    process Fit
+      work 2 min
+      feeds SHOP
+      told by shop
+    stock Blanks
+      count 960
+      feeds fit: 2
+    process Press A
+      work 3 min
+      stations 1
+      feeds Blanks: 1/2
+      told by Blanks: kanban
+    process Press B
+      work 6 min
+      stations 2
+      feeds Blanks: 1/2
+      told by Blanks: kanban
+
+    """
+  with_tool(() => {
+    expect run_command("--loads -o map.svg", input: plant.replace("\n", "\r\n")) == CommandResult {
+      stdout: """
+        {table_heading}Fit,120,120,240,1,,
+        Press A,120,120,240,1,1,75
+        Press B,120,120,240,2,2,75
+
+        """,
+    }
+
+    expect saved_map().timeline() == ["Press B 6 min", "Blanks 4 days", "Fit 2 min"]
+    expect saved_limit()
+      == "Press A, which limits deliveries to 160 a day. "
+        + "That leaves out 1 process with no stations given."
+  })
+}
+
 test "the header says that a process with no stations was left out" with scenarios {
   plant = """
     customer Shop

@@ -108,13 +108,36 @@ test "a point that may mark thousands is a mistake" with scenarios {
   })
 }
 
-test "two senders on one line are a mistake" with scenarios {
-  plant = cutting(orders: "told by Office: daily list, Sales: rush list") + two_planners
+test "two senders on one line are a mistake, even after a time of day" with scenarios {
+  plant = each(
+    cutting(orders: "told by Office: daily list, Sales: rush list") + two_planners,
+    cutting(orders: "told by Shop: list at 6:30, Sales: rush list") + "planner Sales\n",
+  )
   with_tool(() => {
     expect run_command("", input: plant) == CommandResult {
       exit_code: 1,
       stderr: "vsm: line 6: each sender needs its own line, so a second colon can only stand "
         + "between digits, as in 6:30\n",
+    }
+  })
+}
+
+test "rework that goes back to an earlier process is a mistake" with scenarios {
+  plant = """
+    customer Shop
+      demand 10 per day
+    process Test
+      work 1 min
+      feeds Shop
+      feeds Rework: 0.1
+    process Rework
+      work 5 min
+      feeds Test
+    """
+  with_tool(() => {
+    expect run_command("", input: plant) == CommandResult {
+      exit_code: 1,
+      stderr: "vsm: line 7: process \"Rework\" feeds itself: Rework → Test → Rework\n",
     }
   })
 }

@@ -10,6 +10,22 @@ test "a name can't put control codes in a warning or in the map" with scenarios 
   })
 }
 
+test "a control code in a name is replaced in the table" with scenarios {
+  plant = """
+    customer Shop
+      demand 1 per month
+    process Ma\u{1B}rk
+      work 1 s
+      stations 1
+      feeds Shop
+      told by Shop
+    """
+  with_tool(() => {
+    expect run_command("--loads", input: plant)
+      == CommandResult { stdout: "{table_heading}Ma\u{FFFD}rk,0.05,0.05,576000,1,1,0.00017\n" }
+  })
+}
+
 test "direction marks reach neither the map nor the table" with scenarios {
   plant = """
     customer Shop

@@ -117,8 +117,12 @@ test "a run that's refused, or that can't save its map, prints no table" with sc
       == not_a_map("today.vsm")
     expect read_file("today.vsm") == today
 
-    unsaved = run_command("today.vsm --loads -o nowhere/map.svg")
-    expect unsaved.exit_code == 3 and unsaved.stdout == ""
+    expect run_command("{each("today.vsm ", "")}--loads -o nowhere/map.svg", input: today)
+      == CommandResult {
+        exit_code: 3,
+        stderr: "vsm: couldn't write the map: \"nowhere/map.svg\": no such file or folder\n",
+      }
+
     expect run_command("--loads", input: "{today}scrap 100%\n")
       == CommandResult { exit_code: 1, stderr: "vsm: line 7: scrap has to be less than 100%\n" }
   })
