@@ -1,4 +1,5 @@
-// Works out every figure that a map shows.
+// Works out every figure that a map, a table or a warning shows. `analyze` finds those that the
+// rest depend on. The rest are methods, so that a run only pays for the ones that it shows.
 import ./bottleneck { Bottleneck }
 import ./capacity
 import ./demand
@@ -181,4 +182,60 @@ fn days_at(role: Role, demand: Positive, calendar: Calendar) -> Fraction {
     :supplier(some(delivery)) => delivery
     :supplier(none) | :customer(_) => whole(0)
   }
+}
+
+// Returns the part of the lead time that's work, or none if there's no lead time.
+pub fn Analysis.work_share(self, calendar: Calendar) -> Fraction? {
+  if @lead_time.days.is_zero() { return none }
+  @work_seconds.over(calendar.day_seconds).over(@lead_time.days)
+}
+
+// Whether a stage is a supplier or a pile, and a part waits there longer than `limit`.
+spec fn waits_longer(factory: Factory, figured: Analysis, at: Size, limit: Ratio) -> Bool {
+  at < min(factory.stages.size, figured.days.size)
+    and factory.stages[at].role is :supplier(_) | :stock(_)
+    and not figured.days[at].exact().is_at_most(limit)
+}
+
+// Returns the supplier or pile with the longest wait on the slowest branch, or none if nothing
+// there waits. A tie goes to the one that a part reaches first.
+pub fn Analysis.longest_wait(self, factory: Factory) -> Size? {
+  spec branch = @lead_time.branch
+  claim if result is some(longest) {
+    branch.has(longest)
+      and waits_longer(factory, self, longest, Ratio.zero())
+      and every at in branch { not waits_longer(factory, self, at, @days[longest].exact()) }
+  } else {
+    every at in branch { not waits_longer(factory, self, at, Ratio.zero()) }
+  }
+
+  // A supplier can only be first on its branch, so it wins any tie.
+  claim if branch.first() is some(first) and waits_longer(factory, self, first, Ratio.zero()) {
+    result == first or any at in branch { waits_longer(factory, self, at, @days[first].exact()) }
+  }
+
+  var longest: Size? = none, most = whole(0)
+  for index, at in @lead_time.branch {
+    invariant every done in 0..index { not waits_longer(factory, self, branch[done], most.exact()) }
+
+    invariant if longest is some(leader) {
+      branch.has(leader)
+        and waits_longer(factory, self, leader, Ratio.zero())
+        and most == @days[leader]
+    } else {
+      most.exact() == Ratio.zero()
+    }
+
+    invariant if index > 0 and waits_longer(factory, self, branch[0], Ratio.zero()) {
+      longest == branch[0] or not most.exact().is_at_most(@days[branch[0]].exact())
+    }
+
+    is_wait = factory.stages[at].role is :supplier(_) | :stock(_)
+    if is_wait and not @days[at].is_at_most(most) {
+      longest = at
+      most = @days[at]
+    }
+  }
+
+  longest
 }

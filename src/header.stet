@@ -3,7 +3,7 @@ import markup
 import ./analysis { Analysis }
 import ./factory { Calendar, Factory, Period }
 import ./figures
-import ./fraction { Fraction, Positive, Ratio, whole }
+import ./fraction { Fraction, whole }
 import ./layout { left_margin }
 import ./lettering
 import ./svg { Font, muted }
@@ -18,15 +18,14 @@ pub data Header { title: Text, headline: Text, details: Text, work_share: Fracti
 
 pub fn summarize(factory: Factory, figured: Analysis) -> Header {
   calendar = factory.calendar
-  work_days = figured.work_seconds.over(calendar.day_seconds)
-  work_share = Positive.of(figured.lead_time.days).map(days => work_days.over(days))
+  work_share = figured.work_share(calendar)
 
   var sentences = List<Text>()
   if work_share is some(share) {
     sentences.push("Work is {figures.percent(share)} of the lead time.")
   }
 
-  if longest_wait(factory, figured) is some(at) {
+  if figured.longest_wait(factory) is some(at) {
     days = figures.counted(figured.days[at], "day")
     sentences.push(
       "The longest wait on the slowest branch is {days}, at {factory.stages[at].name}."
@@ -86,62 +85,6 @@ fn in_largest_unit(days: Fraction, calendar: Calendar) -> Span {
   if calendar.week_days.is_at_most(days) { return :weeks(days.over(calendar.week_days)) }
   if whole(1).is_at_most(days) { return :days(days) }
   :seconds(days.times(calendar.day_seconds))
-}
-
-// Whether a stage is a supplier or a pile, and a part waits there longer than `limit`.
-spec fn waits_longer(factory: Factory, figured: Analysis, at: Size, limit: Ratio) -> Bool {
-  at < min(factory.stages.size, figured.days.size)
-    and factory.stages[at].role is :supplier(_) | :stock(_)
-    and not figured.days[at].exact().is_at_most(limit)
-}
-
-// Returns the supplier or pile with the longest wait on the slowest branch, or none if nothing
-// there waits. A tie goes to the one that a part reaches first.
-fn longest_wait(factory: Factory, figured: Analysis) -> Size? {
-  spec branch = figured.lead_time.branch
-  claim if result is some(longest) {
-    branch.has(longest)
-      and waits_longer(factory, figured, longest, Ratio.zero())
-      and every at in branch {
-        not waits_longer(factory, figured, at, figured.days[longest].exact())
-      }
-  } else {
-    every at in branch { not waits_longer(factory, figured, at, Ratio.zero()) }
-  }
-
-  // A supplier can only be first on its branch, so it wins any tie.
-  claim if branch.first() is some(first) and waits_longer(factory, figured, first, Ratio.zero()) {
-    result == first or any at in branch {
-      waits_longer(factory, figured, at, figured.days[first].exact())
-    }
-  }
-
-  var longest: Size? = none, most = whole(0)
-  for index, at in figured.lead_time.branch {
-    invariant every done in 0..index {
-      not waits_longer(factory, figured, branch[done], most.exact())
-    }
-
-    invariant if longest is some(leader) {
-      branch.has(leader)
-        and waits_longer(factory, figured, leader, Ratio.zero())
-        and most == figured.days[leader]
-    } else {
-      most.exact() == Ratio.zero()
-    }
-
-    invariant if index > 0 and waits_longer(factory, figured, branch[0], Ratio.zero()) {
-      longest == branch[0] or not most.exact().is_at_most(figured.days[branch[0]].exact())
-    }
-
-    is_wait = factory.stages[at].role is :supplier(_) | :stock(_)
-    if is_wait and not figured.days[at].is_at_most(most) {
-      longest = at
-      most = figured.days[at]
-    }
-  }
-
-  longest
 }
 
 pub fn Header.width(self) -> Int {
