@@ -3,7 +3,7 @@
 import ./bottleneck { Bottleneck }
 import ./capacity
 import ./demand
-import ./factory { Calendar, Factory, Role, Stage }
+import ./factory { Calendar, Factory, Process, Role, Stage }
 import ./fraction { Fraction, Positive, Ratio, whole }
 import ./lead_time { LeadTime }
 
@@ -239,3 +239,27 @@ pub fn Analysis.longest_wait(self, factory: Factory) -> Size? {
 
   longest
 }
+
+// A process, with the demand on it. It has a load just when it gives its stations.
+pub data Workload {
+  process: read Process,
+  calendar: read Calendar,
+  demand: read Positive,
+  load: read Fraction?,
+}
+
+// Returns none if the stage isn't a process.
+pub fn Analysis.workload(self, factory: Factory, at: Size) -> Workload? {
+  :process(process) = factory.stages[at].role else return none
+  Workload { process, calendar: factory.calendar, demand: @demands[at], load: @loads[at] }
+}
+
+pub fn Workload.starts(self) -> Fraction { demand.starts(:process(@process), @demand) }
+
+pub fn Workload.takt_seconds(self) -> Fraction { capacity.takt_seconds(@demand, @calendar) }
+
+pub fn Workload.stations_needed(self) -> Fraction {
+  capacity.stations_needed(@process, @demand, @calendar)
+}
+
+pub fn Workload.is_overloaded(self) -> Bool { capacity.is_overloaded(@load) }

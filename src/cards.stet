@@ -1,8 +1,6 @@
 // Decides what's written on the card in each cell, and how much room that takes.
-import ./analysis { Analysis }
-import ./capacity
-import ./demand
-import ./factory { Calendar, Factory, Instruction, Party, Process }
+import ./analysis { Analysis, Workload }
+import ./factory { Factory, Instruction, Party, Process }
 import ./figures
 import ./flags { Flag }
 import ./fraction { Fraction }
@@ -64,11 +62,7 @@ fn stage_card(at: Size, factory: Factory, analysis: Analysis) -> Card {
   stage = factory.stages[at]
   rate = per_day(analysis.demands[at])
   var card = match stage.role {
-    :process(process) => new_card(
-      :process,
-      stage.name,
-      given(process) + worked_out(process, at, factory.calendar, analysis),
-    )
+    :process(process) => new_card(:process, stage.name, given(process))
     :stock(count) => new_card(:stock, stage.name, [
       :remark("{figures.number(count)} in stock"),
       :remark("÷ {rate}"),
@@ -82,9 +76,13 @@ fn stage_card(at: Size, factory: Factory, analysis: Analysis) -> Card {
     :customer(_) => new_card(:company, stage.name, [:result("Buys {rate}")])
   }
 
+  if analysis.workload(factory, at) is some(workload) {
+    card.lines += worked_out(workload)
+    card.is_overloaded = workload.is_overloaded()
+  }
+
   card.lines += told_by(stage.instructions, factory)
   card.flag = flags.flag_for(stage)
-  card.is_overloaded = capacity.is_overloaded(analysis.loads[at])
   card.tooltip += ": exactly {figures.exact(analysis.demands[at])} a day"
   card
 }
@@ -106,16 +104,15 @@ fn given(process: Process) -> List<Line> {
 }
 
 // What follows for it from the customer's demand.
-fn worked_out(process: Process, at: Size, calendar: Calendar, analysis: Analysis) -> List<Line> {
-  good = analysis.demands[at]
-  var lines: List<Line> = [:figure("Demand", per_day(good))]
-  if process.scrap is not none {
-    lines.push(:figure("Starts", per_day(demand.starts(:process(process), good))))
+fn worked_out(workload: Workload) -> List<Line> {
+  var lines: List<Line> = [:figure("Demand", per_day(workload.demand))]
+  if workload.process.scrap is not none {
+    lines.push(:figure("Starts", per_day(workload.starts())))
   }
 
-  if analysis.loads[at] is some(load) {
+  if workload.load is some(load) {
     lines += [
-      :figure("Takt", figures.clock_time(capacity.takt_seconds(good, calendar))),
+      :figure("Takt", figures.clock_time(workload.takt_seconds())),
       :figure("Load", figures.percent(load)),
     ]
   }

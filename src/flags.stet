@@ -1,7 +1,6 @@
 // Finds the processes that can't know what to make, and warns of those and of any that can't keep
 // up.
-import ./analysis { Analysis }
-import ./capacity
+import ./analysis { Analysis, Workload }
 import ./factory { Factory, Stage }
 import ./figures
 
@@ -29,8 +28,9 @@ spec fn has_two_senders(stage: Stage) -> Bool {
 pub fn warnings(factory: Factory, figured: Analysis) -> List<Text> {
   var found = List<Text>()
   for at in factory.listing() {
+    workload = figured.workload(factory, at) else continue
     stage = factory.stages[at]
-    for problem in [confusion(factory, stage), overload(factory, figured, at)] {
+    for problem in [confusion(factory, stage), overload(stage.name, workload)] {
       if problem is some(words) { found.push("line {stage.line}: {words}") }
     }
   }
@@ -48,11 +48,9 @@ fn confusion(factory: Factory, stage: Stage) -> Text? {
   }
 }
 
-fn overload(factory: Factory, figured: Analysis, at: Size) -> Text? {
-  if not capacity.is_overloaded(figured.loads[at]) { return none }
-  stage = factory.stages[at]
-  :process(process) = stage.role else panic("only a process has a load")
-  has = figures.number(process.stations else panic("a process with a load has stations"))
-  needs = figures.number(capacity.stations_needed(process, figured.demands[at], factory.calendar))
-  "\"{stage.name}\" is overloaded: it needs {needs} stations and has {has}"
+fn overload(name: Str, workload: Workload) -> Text? {
+  stations = try workload.process.stations
+  if not workload.is_overloaded() { return none }
+  (needs, has) = (figures.number(workload.stations_needed()), figures.number(stations))
+  "\"{name}\" is overloaded: it needs {needs} stations and has {has}"
 }

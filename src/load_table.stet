@@ -1,8 +1,6 @@
 // Writes each process's figures as a table for a spreadsheet.
 import csv
 import ./analysis { Analysis }
-import ./capacity
-import ./demand
 import ./factory { Factory }
 import ./figures { bare }
 import ./fraction { whole }
@@ -12,17 +10,15 @@ const heading = "process,demand,starts,takt_seconds,stations_needed,stations,loa
 pub fn write(factory: Factory, figured: Analysis) -> Text {
   var lines: Text = heading
   for at in factory.listing() {
-    stage = factory.stages[at]
-    :process(process) = stage.role else continue
-    good_parts = figured.demands[at]
+    workload = figured.workload(factory, at) else continue
     row = [
-      without_control_codes(stage.name),
-      bare(good_parts),
-      bare(demand.starts(stage.role, good_parts)),
-      bare(capacity.takt_seconds(good_parts, factory.calendar)),
-      bare(capacity.stations_needed(process, good_parts, factory.calendar)),
-      process.stations.map(count => bare(count)) else "",
-      figured.loads[at].map(load => bare(load.times(whole(100)))) else "",
+      without_control_codes(factory.stages[at].name),
+      bare(workload.demand),
+      bare(workload.starts()),
+      bare(workload.takt_seconds()),
+      bare(workload.stations_needed()),
+      workload.process.stations.map(count => bare(count)) else "",
+      workload.load.map(load => bare(load.times(whole(100)))) else "",
     ]
     csv.add_exact_row(edit lines, row, ',', :lf)
   }
