@@ -159,7 +159,7 @@ proof fn demands_scale(
     demands_scale(one, other, before, after, factor, at)
     feeds = one[at].feeds
     taken_scales(feeds, one, other, before[..at], after[..at], factor)
-    equals_scale(
+    fraction.equals_scale(
       taken_by(feeds, one, before[..at]),
       taken_by(feeds, other, after[..at]),
       before[at].exact(),
@@ -187,7 +187,7 @@ proof fn taken_scales(
       (role, quantity) = (one[feed.user].role, feed.quantity.exact())
       (usual, wanted) = (before[feed.user].exact(), after[feed.user].exact())
       starts_scale(role, usual, wanted, factor)
-      sum_scales(
+      fraction.sum_scales(
         taken_by(rest, one, before),
         taken_by(rest, other, after),
         starts_for(role, usual).times(quantity),
@@ -260,14 +260,14 @@ proof fn load_scales(
     (starts, other_starts) = (starts_for(role, usual.exact()), starts_for(role, wanted.exact()))
     time = time_for_each(process)
     starts_scale(role, usual.exact(), wanted.exact(), factor)
-    product_scales(starts, other_starts, time, factor)
-    product_scales(
+    fraction.product_scales(starts, other_starts, time, factor)
+    fraction.product_scales(
       starts.times(time),
       other_starts.times(time),
       Ratio.one().over(stations.exact().times(running_time(process, calendar))),
       factor,
     )
-    equals_scale(
+    fraction.equals_scale(
       load_on(stations, process, usual.exact(), calendar),
       load_on(stations, process, wanted.exact(), calendar),
       was.exact(),
@@ -275,28 +275,4 @@ proof fn load_scales(
       factor,
     )
   }
-}
-
-proof fn product_scales(before: Ratio, after: Ratio, multiplier: Ratio, factor: Ratio) {
-  require after.equals(before.times(factor))
-  claim after.times(multiplier).equals(before.times(multiplier).times(factor))
-}
-
-proof fn sum_scales(a: Ratio, scaled_a: Ratio, b: Ratio, scaled_b: Ratio, factor: Ratio) {
-  require scaled_a.equals(a.times(factor)), scaled_b.equals(b.times(factor))
-  claim scaled_a.plus(scaled_b).equals(a.plus(b).times(factor))
-}
-
-// It makes no difference what terms the two figures are in.
-proof fn equals_scale(
-  before: Ratio,
-  after: Ratio,
-  same_before: Ratio,
-  same_after: Ratio,
-  factor: Ratio,
-) {
-  require same_before.equals(before), same_after.equals(after), after.equals(before.times(factor))
-  claim same_after.equals(same_before.times(factor))
-
-  fraction.equality_is_transitive(same_after, after, before.times(factor))
 }

@@ -40,3 +40,28 @@ pub proof fn quotient_of_equals(a: Ratio, b: Ratio, c: Ratio, d: Ratio) {
     equality_is_transitive(quotient.times(d), a, c)
   }
 }
+
+// Scaling a number scales any multiple of it.
+pub proof fn product_scales(before: Ratio, after: Ratio, multiplier: Ratio, factor: Ratio) {
+  require after.equals(before.times(factor))
+  claim after.times(multiplier).equals(before.times(multiplier).times(factor))
+}
+
+pub proof fn sum_scales(a: Ratio, scaled_a: Ratio, b: Ratio, scaled_b: Ratio, factor: Ratio) {
+  require scaled_a.equals(a.times(factor)), scaled_b.equals(b.times(factor))
+  claim scaled_a.plus(scaled_b).equals(a.plus(b).times(factor))
+}
+
+// It makes no difference what terms the two figures are in.
+pub proof fn equals_scale(
+  before: Ratio,
+  after: Ratio,
+  same_before: Ratio,
+  same_after: Ratio,
+  factor: Ratio,
+) {
+  require same_before.equals(before), same_after.equals(after), after.equals(before.times(factor))
+  claim same_after.equals(same_before.times(factor))
+
+  equality_is_transitive(same_after, after, before.times(factor))
+}
