@@ -196,7 +196,7 @@ test "the header sums up the slowest branch" (drawn: List<Sample>, variation: Va
   branch = plain.slowest_branch()
   (days, work) = (plain.days_along(branch), plain.seconds_along(branch))
   (day, week) = (whole(u64(variation.day_hours) * 3600), whole(variation.week_days))
-  delivery = if week.is_at_most(days) {
+  lead_time = if week.is_at_most(days) {
     figures.roughly(days.over(week), "week")
   } else if whole(1).is_at_most(days) {
     figures.roughly(days, "day")
@@ -233,7 +233,7 @@ test "the header sums up the slowest branch" (drawn: List<Sample>, variation: Va
 
   expect map.loose.words()[..3] == [
     "Value stream map",
-    "{figures.clock_time(work)} of work takes {delivery} to deliver",
+    "{figures.clock_time(work)} of work takes {lead_time} to deliver",
     details,
   ]
 

@@ -44,7 +44,8 @@ pub fn summarize(factory: Factory, figured: Analysis) -> Header {
   sentences.push(calendar_sentence(calendar, factory.demand_period))
 
   work = figures.clock_time(figured.work_seconds)
-  headline = "{work} of work takes {delivery_time(figured.lead_time.days, calendar)} to deliver"
+  lead_time = lead_time_in_words(figured.lead_time.days, calendar)
+  headline = "{work} of work takes {lead_time} to deliver"
   Header { title: factory.title, headline, details: sentences.join(" "), work_share }
 }
 
@@ -60,7 +61,7 @@ fn calendar_sentence(calendar: Calendar, demand_period: Period) -> Text {
 
 type Span = weeks(Fraction) | days(Fraction) | seconds(Fraction)
 
-fn delivery_time(days: Fraction, calendar: Calendar) -> Text {
+fn lead_time_in_words(days: Fraction, calendar: Calendar) -> Text {
   match in_largest_unit(days, calendar) {
     :weeks(count) => figures.roughly(count, "week")
     :days(count) => figures.roughly(count, "day")
