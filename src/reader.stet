@@ -8,10 +8,11 @@ import ./values
 
 const default_title = "Value stream map"
 
-// A feed or an instruction, whose other end is still a position among the sections. `note` is what
-// follows the colon.
-data Link { section: Size, note: Text?, detail: Detail }
-data Links { feeds: List<Link>, senders: List<Link> }
+// A section's `feeds` and `told by` lines. `user` and `sender` are still positions among the
+// sections, and `quantity` is as it was written.
+data FeedLink { user: Size, quantity: Text?, detail: Detail }
+data SenderLink { sender: Size, means: Text, detail: Detail }
+data Links { feeds: List<FeedLink>, senders: List<SenderLink> }
 
 pub fn read(description: Str) -> Factory {
   found = outline.read(description)
@@ -70,50 +71,71 @@ fn link_sections(sections: [Section]) -> List<Links> {
     by_name[key] = at
   }
 
-  positions(sections).map(at => {
-    section = sections[at]
-    feeds = follow(section, :feeds, by_name)
-    if feeds.is_empty() and section.kind.keywords.has(:feeds) {
-      fail section.mistake("needs a \"feeds\" line, to say where its parts go")
-    }
-
-    if feeds.first_where(link => sections[link.section].kind is :planner | :supplier)
-        is some(link) {
-      fail link.detail.mistake("parts can't go to a {sections[link.section].kind.name}")
-    }
-
-    senders = follow(section, :told_by, by_name)
-    if senders.first_where(link => link.section == at) is some(link) {
-      fail link.detail.mistake("a {section.kind.name} can't be told by itself")
-    }
-
-    Links { feeds, senders }
+  positions(sections).map(at => Links {
+    feeds: link_feeds(sections[at], sections, by_name),
+    senders: link_senders(sections[at], at, by_name),
   })
 }
 
-// Looks up the name in each of the section's lines that start with `keyword`.
-fn follow(section: Section, keyword: Keyword, by_name: Map<Text, Size>) -> List<Link> {
-  var links = Map<Int, Link>()
+fn link_feeds(section: Section, sections: [Section], by_name: Map<Text, Size>) -> List<FeedLink> {
+  var links = List<FeedLink>(), named_on = Map<Size, Int>()
   for detail in section.details {
-    if detail.keyword != keyword { continue }
-    (before, after) = detail.value.cut(':')
-    if keyword is :told_by and after is some(means) and has_stray_colon(means) {
+    if detail.keyword is not :feeds { continue }
+    (name, quantity) = detail.value.cut(':')
+    user = look_up_once(name.trim(), detail, by_name, edit named_on)
+    links.push(FeedLink { user, quantity: quantity?.trim(), detail })
+  }
+
+  if links.is_empty() and section.kind.keywords.has(:feeds) {
+    fail section.mistake("needs a \"feeds\" line, to say where its parts go")
+  }
+
+  if links.first_where(link => sections[link.user].kind is :planner | :supplier) is some(link) {
+    fail link.detail.mistake("parts can't go to a {sections[link.user].kind.name}")
+  }
+
+  links
+}
+
+// `at` is the section's own position.
+fn link_senders(section: Section, at: Int, by_name: Map<Text, Size>) -> List<SenderLink> {
+  var links = List<SenderLink>(), named_on = Map<Size, Int>()
+  for detail in section.details {
+    if detail.keyword is not :told_by { continue }
+    (name, after) = detail.value.cut(':')
+    means = after?.trim() else ""
+    if has_stray_colon(means) {
       fail detail.mistake(
         "each sender needs its own line, so a second colon can only stand between digits, as in 6:30"
       )
     }
 
-    name = before.trim()
-    target =
-      by_name.get(unicode.name_key(name)) else fail detail.mistake("nothing is named \"{name}\"")
-    if links.get(target) is some(first) {
-      fail detail.mistake("\"{name}\" was already named on line {first.detail.line}")
-    }
-
-    links[target] = Link { section: target, note: after?.trim(), detail }
+    sender = look_up_once(name.trim(), detail, by_name, edit named_on)
+    links.push(SenderLink { sender, means, detail })
   }
 
-  links.values()
+  if links.first_where(link => link.sender == at) is some(link) {
+    fail link.detail.mistake("a {section.kind.name} can't be told by itself")
+  }
+
+  links
+}
+
+// Returns the section that has this name. `named_on` keeps the line that named each one so far.
+fn look_up_once(
+  name: Str,
+  detail: Detail,
+  by_name: Map<Text, Size>,
+  edit named_on: Map<Size, Int>,
+) -> Size {
+  found =
+    by_name.get(unicode.name_key(name)) else fail detail.mistake("nothing is named \"{name}\"")
+  if named_on.get(found) is some(line) {
+    fail detail.mistake("\"{name}\" was already named on line {line}")
+  }
+
+  named_on[found] = detail.line
+  found
 }
 
 // A colon that isn't between two digits, as a time of day's is, may follow another sender's name.
@@ -133,7 +155,7 @@ fn is_digit_at(letters: [Char], at: Int) -> Bool {
 // slowest.
 fn flow_order(sections: [Section], links: [Links]) -> List<Int> {
   stages = positions(sections).filter(at => sections[at].kind is not :planner).reversed()
-  edges = stages.flat_map(at => links[at].feeds.map(link => (at, Int(link.section))))
+  edges = stages.flat_map(at => links[at].feeds.map(link => (at, Int(link.user))))
   match graph.dependency_order(stages, edges) {
     :sorted(order) => order
     :cycle(members) => {
@@ -172,9 +194,9 @@ fn required(section: Section, keyword: Keyword) -> read Detail {
   section.detail(keyword) else fail section.mistake("needs a \"{keyword.spelling}\" line")
 }
 
-fn feed(link: Link, parties: Map<Int, Party>) -> Feed {
-  :stage(user) = parties[link.section] else panic("parts never go to a planner")
-  quantity: Positive = if link.note is some(digits) {
+fn feed(link: FeedLink, parties: Map<Int, Party>) -> Feed {
+  :stage(user) = parties[link.user] else panic("parts never go to a planner")
+  quantity: Positive = if link.quantity is some(digits) {
     values.quantity(digits, link.detail)
   } else {
     whole(1)
@@ -183,6 +205,6 @@ fn feed(link: Link, parties: Map<Int, Party>) -> Feed {
   Feed { user, quantity }
 }
 
-fn instructions(senders: [Link], parties: Map<Int, Party>) -> List<Instruction> {
-  senders.map(link => Instruction { sender: parties[link.section], means: link.note else "" })
+fn instructions(senders: [SenderLink], parties: Map<Int, Party>) -> List<Instruction> {
+  senders.map(link => Instruction { sender: parties[link.sender], means: link.means })
 }

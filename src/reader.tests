@@ -68,6 +68,14 @@ test "nothing is said twice" {
   expect mistake_in("{weld}told by A") == "6: a process can't be told by itself"
 }
 
+test "of two bad senders the first is reported, and either comes before a bad quantity" {
+  cut = "{shop}process Cut\nwork 1 s\n"
+  (unknown, two_senders) = ("told by Nobody", "told by Shop: list, Sales: list")
+  expect mistake_in("{cut}feeds Shop\n{unknown}\n{two_senders}") == "6: nothing is named \"Nobody\""
+  expect mistake_in("{cut}feeds Shop\n{two_senders}\n{unknown}").starts_with("6: each sender ")
+  expect mistake_in("{cut}feeds Shop: 0\n{unknown}") == "6: nothing is named \"Nobody\""
+}
+
 test "a demand or a count that isn't a number is refused, and so is no demand" {
   expect mistake_in("customer B\ndemand 0 per day\nstock A\ncount 1\nfeeds B")
     == "2: demand has to be more than 0, or stock would wait forever"
