@@ -27,10 +27,12 @@ pub fn read(description: Str) -> Factory {
   for place, at in stage_order { parties[at] = :stage(place) }
   for place, at in planner_order { parties[at] = :planner(place) }
 
+  customer = sections[stage_order[0]]
+  demand = values.demand(required(customer, :demand), calendar)
   stages = stage_order.map(at => Stage {
     name: sections[at].name,
     line: sections[at].line,
-    role: role(sections[at], calendar),
+    role: role(sections[at], calendar, demand.daily),
     feeds: links[at].feeds.map(link => feed(link, parties)),
     instructions: instructions(links[at].senders, parties),
   })
@@ -40,10 +42,8 @@ pub fn read(description: Str) -> Factory {
     instructions: instructions(links[at].senders, parties),
   })
 
-  customer = sections[stage_order[0]]
-  (_, demand_period) = values.rate(required(customer, :demand))
   title: Text = found.preamble.detail(:title)?.value else default_title
-  Factory { title, calendar, demand_period, stages, planners }
+  Factory { title, calendar, demand_period: demand.period, stages, planners }
 }
 
 fn positions(sections: [Section]) -> List<Int> { List.filled_by(sections.size, at => at) }
@@ -166,7 +166,7 @@ fn flow_order(sections: [Section], links: [Links]) -> List<Int> {
   }
 }
 
-fn role(section: Section, calendar: Calendar) -> Role {
+fn role(section: Section, calendar: Calendar, daily_demand: Positive) -> Role {
   match section.kind {
     :supplier =>
       :supplier(section.detail(:delivery).map(detail => values.delivery_days(detail, calendar)))
@@ -175,7 +175,7 @@ fn role(section: Section, calendar: Calendar) -> Role {
       detail = required(section, :count)
       :stock(values.part_count(detail.value, detail))
     }
-    :customer => :customer(values.daily_demand(required(section, :demand), calendar))
+    :customer => :customer(daily_demand)
     :planner | :preamble => panic("only a section that handles material becomes a stage")
   }
 }

@@ -70,26 +70,24 @@ pub fn seconds(detail: Detail) -> Fraction {
   total
 }
 
+// `daily` is for one working day, whatever `period` the demand was given for.
+pub data Demand { daily: Positive, period: Period }
+
 // Reads a rate such as "900 per week".
-pub fn rate(detail: Detail) -> (Fraction, Period) {
+pub fn demand(detail: Detail, calendar: Calendar) -> Demand {
   (digits, unit) = detail.value.cut(' ')
   amount = part_count(digits, detail)
   period = Period.all.first_where(period => unit == "per {period.name}")
     else fail detail.mistake("expected a number and then per day, per week or per month")
-  (amount, period)
-}
-
-// Reads a rate, and returns it for one working day.
-pub fn daily_demand(detail: Detail, calendar: Calendar) -> Positive {
-  (amount, period) = rate(detail)
   days: Positive = match period {
     :day => whole(1)
     :week => calendar.week_days
     :month => calendar.month_days
   }
 
-  Positive.of(amount.over(days))
+  daily = Positive.of(amount.over(days))
     else fail detail.mistake("demand has to be more than 0, or stock would wait forever")
+  Demand { daily, period }
 }
 
 // Reads a time such as "10 days" or "1.5 weeks", and returns it in working days.

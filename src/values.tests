@@ -75,10 +75,11 @@ test "a calendar can be full, but not empty or fuller than that" {
 
 test "demand is spread over the working days of its period" {
   six_days = calendar_in("week 6 days\nmonth 25 days")
-  expect daily_demand(given("50 per day"), six_days) == whole(50)
-  expect daily_demand(given("100 per week"), six_days) == whole(50).over(whole(3))
-  expect daily_demand(given("100 per month"), six_days) == whole(4)
-  expect daily_demand(given(each("0 per day", "50", "50 per year")), six_days) fails Mistake { .. }
+  expect demand(given("50 per day"), six_days) == Demand { daily: whole(50), period: :day }
+  expect demand(given("100 per week"), six_days)
+    == Demand { daily: whole(50).over(whole(3)), period: :week }
+  expect demand(given("100 per month"), six_days) == Demand { daily: whole(4), period: :month }
+  expect demand(given(each("0 per day", "50", "50 per year")), six_days) fails Mistake { .. }
 }
 
 test "a delivery time is in the factory's working days or weeks" {
