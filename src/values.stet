@@ -51,10 +51,13 @@ table seconds_in(unit: Str) -> u64? {
   else                                  => none
 }
 
+// Reads a line whose whole value is a length of time.
+pub fn seconds(detail: Detail) -> Fraction { time_in_seconds(detail.value, detail) }
+
 // Reads a length of time, such as "90 s" or "7 h 40 min", which gives each unit at most once.
-pub fn seconds(detail: Detail) -> Fraction {
+fn time_in_seconds(time: Str, detail: Detail) -> Fraction {
   var total = whole(0), units_by_scale = Map<u64, Text>()
-  for pair in detail.value.words().list().chunks(2) {
+  for pair in time.words().list().chunks(2) {
     if pair is [digits, unit] and seconds_in(unit) is some(scale) {
       total = total.plus(number(digits, detail).times(whole(scale)))
       if units_by_scale.get(scale) is some(first) {
@@ -125,7 +128,7 @@ pub fn changeover(detail: Detail) -> Changeover {
   (time, some(count)) = detail.value.cut_text(" every ")
     else fail detail.mistake("expected a time and a count, as in \"30 min every 400\"")
   Changeover {
-    seconds: seconds(Detail { ..detail, value: time }),
+    seconds: time_in_seconds(time, detail),
     parts: Positive.of(part_count(count, detail))
       else fail detail.mistake("a changeover's count has to be more than 0"),
   }
