@@ -42,6 +42,17 @@ fn nearest(number: Fraction, places: Size) -> Units {
   Units { count, is_exact: division.remainder.is_zero() }
 }
 
+// Rounds down.
+fn nearest_below(number: Fraction, places: Size) -> Units {
+  spec bottom = number.exact().bottom
+  spec shortfall = number.exact().top * big.power(10, places) - result.count.value() * bottom
+  claim 0 <= shortfall < bottom
+  claim result.is_exact == (shortfall == 0)
+
+  division = scaled(number, places)
+  Units { count: division.quotient, is_exact: division.remainder.is_zero() }
+}
+
 // Leaves off trailing zeros.
 fn in_decimals(units: Units, places: Size) -> Rounded {
   digits = units.count.decimal().pad_start(places + 1, '0')
@@ -80,17 +91,12 @@ pub fn number(value: Fraction) -> Text { round_to_show(value).marked() }
 
 // Writes the most that something can be. It's rounded down, so that the figure can be met.
 pub fn limit(most: Fraction) -> Text {
-  claim in_decimals.calls.size == 1
-  claim before in_decimals(units, decimals) {
-    bottom = most.exact().bottom
-    shortfall = most.exact().top * big.power(10, decimals) - units.count.value() * bottom
-    0 <= shortfall < bottom and units.is_exact == (shortfall == 0)
-  }
+  // This carries the proof of `nearest_below` on to the figure that's written.
+  spec decimals = places_to_show(most)
+  claim result == in_decimals(nearest_below(most, decimals), decimals).marked()
 
   places = places_to_show(most)
-  division = scaled(most, places)
-  below = Units { count: division.quotient, is_exact: division.remainder.is_zero() }
-  in_decimals(below, places).marked()
+  in_decimals(nearest_below(most, places), places).marked()
 }
 
 // Writes a number for a spreadsheet, with no "≈" or commas.
