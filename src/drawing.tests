@@ -8,6 +8,7 @@ import ./model { Model }
 import ./picture { Area, Arrow, Group, Picture, Spot }
 import ./samples { Sample, Variation }
 
+const bench: [u8] = embed "../examples/bench.vsm"
 const bicycle: [u8] = embed "../examples/bicycle.vsm"
 const chair: [u8] = embed "../examples/chair.vsm"
 const stool: [u8] = embed "../examples/stool.vsm"
@@ -20,6 +21,15 @@ fn drawn_from(description: Str) -> Picture {
 fn modeled(drawn: [Sample], variation: Variation) -> (Model, Picture) {
   items = samples.items(drawn)
   (Model { items, variation }, drawn_from(samples.describe(items, variation)))
+}
+
+test "the bench's map says what README.md quotes" {
+  map = drawn_from(bench.utf8_lossy())
+  expect map.headline() == "10 min of work takes about 3 weeks to deliver"
+  expect map.details().starts_with(
+    "Work is ≈0.14% of the lead time. The longest wait on the slowest branch is 15 days, at Legs. "
+  )
+  expect map.timeline() == ["Legs 15 days", "Glue 10 min"]
 }
 
 test "the chair's timeline follows its legs, and leaves out its cushions" {
@@ -37,12 +47,16 @@ test "the chair's timeline follows its legs, and leaves out its cushions" {
 }
 
 // The hashes catch any change to these maps, even in a color or a position that no other test
-// reads. They also keep a map from showing what its description doesn't give: none of the three has
+// reads. They also keep a map from showing what its description doesn't give: none of these has
 // a delivery time, and only the stool has stations, uptime, scrap or a changeover. If a map is
 // meant to change, look at the new one before you replace its hash.
 test "each example draws the same map, byte for byte" {
-  (description, hash) =
-    each((chair, "7c043c1a9667b526"), (bicycle, "7dd08b97c7fa3c18"), (stool, "70c6d5b5a2a4e0a3"))
+  (description, hash) = each(
+    (bench, "12d587dc1e11f414"),
+    (chair, "7c043c1a9667b526"),
+    (bicycle, "7dd08b97c7fa3c18"),
+    (stool, "70c6d5b5a2a4e0a3"),
+  )
   (factory, figured) = analyzed(description.utf8_lossy())
   expect codec.hex(sha256.sha256(draw(factory, figured))).starts_with(hash)
 }
